@@ -21,3 +21,5 @@
 7. A saved index gives the same answers when I load it, and a damaged one is refused.
 
 ## Other rules that a user would notice
+- A heading outside 0° to 360° is wrapped in floating point, so it may land a hair beside a grid
+  heading, and then needs both neighbors to pass.

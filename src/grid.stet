@@ -1,0 +1,154 @@
+// The headings and weather that were simulated, and how a reading is rounded onto them.
+
+pub type Axis = heading | wind | current | wave
+
+// The units are the caller's, and have to be the same in the grid and in each question.
+pub data Weather { wind: F64, current: F64, wave: F64 }
+
+// One point of the grid, as a position on each axis.
+pub data Cell { heading: Size, wind: Size, current: Size, wave: Size }
+
+pub type BadGrid = empty(Axis) | out_of_range(Axis) | not_rising(Axis) | too_many_cells
+
+BadGrid is Shown {
+  fn text(self) -> Text {
+    match self {
+      :empty(axis) => "the {axis.name} axis has no values"
+      :out_of_range(:heading) => "each heading has to be at least 0 and less than 360"
+      :out_of_range(axis) => "each {axis.name} value has to be finite and not negative"
+      :not_rising(axis) => "each {axis.name} value has to be greater than the one before"
+      :too_many_cells => "the grid has more cells than memory can address"
+    }
+  }
+}
+
+pub type Grid {
+  pub readonly headings: List<F64>,
+  pub readonly winds: List<F64>,
+  pub readonly currents: List<F64>,
+  pub readonly waves: List<F64>,
+}
+  claim is_axis(@headings) and is_axis(@winds) and is_axis(@currents) and is_axis(@waves)
+
+pub Grid is Equal
+
+pub spec fn is_axis(values: [F64]) -> Bool {
+  values.size > 0
+    and (every value in values { value.is_finite() and value >= 0.0 })
+    and every i in 1..values.size { values[i - 1] < values[i] }
+}
+
+// Each axis lists its values in rising order, at any spacing. Headings are in degrees.
+pub fn Grid.new(headings: [F64], winds: [F64], currents: [F64], waves: [F64]) -> Grid
+    fails BadGrid {
+  check_axis(:heading, headings)
+  if headings.any(heading => heading >= 360.0) { fail :out_of_range(:heading) }
+  check_axis(:wind, winds)
+  check_axis(:current, currents)
+  check_axis(:wave, waves)
+
+  var cells: Size = 1
+  for size in [headings.size, winds.size, currents.size, waves.size] {
+    product = cells.checked_mul(size) else fail :too_many_cells
+    cells = Size.of(product) else fail :too_many_cells
+  }
+
+  Grid { headings, winds, currents, waves }
+}
+
+fn check_axis(axis: Axis, values: [F64]) fails BadGrid {
+  claim succeeds == is_axis(values)
+
+  if values.is_empty() { fail :empty(axis) }
+  if not values.all(is_magnitude) { fail :out_of_range(axis) }
+  for i in 1..values.size {
+    if values[i - 1] >= values[i] { fail :not_rising(axis) }
+  }
+}
+
+fn is_magnitude(value: F64) -> Bool { value.is_finite() and value >= 0.0 }
+
+pub fn Grid.cell_count(self) -> Size { @headings.size * @winds.size * @currents.size * @waves.size }
+
+// A reading isn't finite, or is a negative wind, current or wave. Rounding a current of -3 up to
+// the grid would take it for slack water.
+pub data BadReading { axis: Axis }
+
+BadReading is Shown {
+  fn text(self) -> Text {
+    match @axis {
+      :heading => "the heading has to be finite"
+      :wind | :current | :wave => "the {@axis.name} has to be finite and not negative"
+    }
+  }
+}
+
+// Weather as a position on each of its axes.
+pub data Levels { wind: Size, current: Size, wave: Size }
+
+// Returns the mildest simulated weather that's at least as harsh in every way, if there is any.
+pub fn round_weather(grid: Grid, weather: Weather) -> Levels? fails BadReading {
+  claim succeeds == every value in [weather.wind, weather.current, weather.wave] {
+    value.is_finite() and value >= 0.0
+  }
+
+  claim if succeeds {
+    if result is some(levels) {
+      is_rounded_up(grid.winds, weather.wind, levels.wind)
+        and is_rounded_up(grid.currents, weather.current, levels.current)
+        and is_rounded_up(grid.waves, weather.wave, levels.wave)
+    } else {
+      is_beyond(grid.winds, weather.wind)
+        or is_beyond(grid.currents, weather.current)
+        or is_beyond(grid.waves, weather.wave)
+    }
+  }
+
+  if not is_magnitude(weather.wind) { fail BadReading { axis: :wind } }
+  if not is_magnitude(weather.current) { fail BadReading { axis: :current } }
+  if not is_magnitude(weather.wave) { fail BadReading { axis: :wave } }
+  Levels {
+    wind: try round_up(grid.winds, weather.wind),
+    current: try round_up(grid.currents, weather.current),
+    wave: try round_up(grid.waves, weather.wave),
+  }
+}
+
+fn round_up(values: [F64], reading: F64) -> Size? {
+  proved require is_axis(values) and reading.is_finite()
+  claim if result is some(level) {
+    is_rounded_up(values, reading, level)
+  } else {
+    is_beyond(values, reading)
+  }
+
+  level = values.partition_point(value => value < reading)
+  if level < values.size { level } else { none }
+}
+
+spec fn is_rounded_up(values: [F64], reading: F64, level: Int) -> Bool {
+  0 <= level < values.size and reading <= values[level] and is_beyond(values[..level], reading)
+}
+
+spec fn is_beyond(values: [F64], reading: F64) -> Bool {
+  every value in values { value < reading }
+}
+
+// Returns the positions of the simulated headings on either side of a heading, going around the
+// circle. They're the same if the heading is on the grid. It returns none if they're half a circle
+// or more apart, since head and stern weather say nothing about the beam.
+pub fn headings_around(grid: Grid, heading: F64) -> (Size, Size)? fails BadReading {
+  claim succeeds == heading.is_finite()
+
+  if not heading.is_finite() { fail BadReading { axis: :heading } }
+  degrees = if 0.0 <= heading < 360.0 { heading } else { heading.floor_mod(360.0) }
+  headings = grid.headings
+  last = headings.size - 1
+  after = headings.partition_point(value => value <= degrees)
+  if after > 0 and headings[after - 1] == degrees { return (after - 1, after - 1) }
+  if 0 < after <= last {
+    if headings[after] - headings[after - 1] < 180.0 { (after - 1, after) } else { none }
+  } else {
+    if headings[0] + 360.0 - headings[last] < 180.0 { (last, 0) } else { none }
+  }
+}

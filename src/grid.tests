@@ -1,0 +1,56 @@
+fn with_headings(headings: [F64]) -> Grid {
+  Grid.new(headings, winds: [5.0, 10.0, 20.0], currents: [0.0, 0.5], waves: [1.0, 2.0, 4.0])
+}
+
+test "a grid's axes have to rise, and to be in range" {
+  expect Grid.new([], [0.0], [0.0], [0.0]) fails :empty(:heading)
+  expect Grid.new([0.0, 360.0], [0.0], [0.0], [0.0]) fails :out_of_range(:heading)
+  expect Grid.new([0.0], [1.0, 1.0], [0.0], [0.0]) fails :not_rising(:wind)
+  expect Grid.new([0.0], [0.0], [2.0, 1.0], [0.0]) fails :not_rising(:current)
+  bad = each(-1.0, F64.nan(), F64.infinity())
+  expect Grid.new([0.0], [0.0], [0.0], [bad]) fails :out_of_range(:wave)
+}
+
+test "a grid whose cells can't be counted is refused" {
+  axis = List.filled_by(each(20_000, 70_000), i => F64(i) / 1000.0)
+  expect Grid.new(axis, axis, axis, axis) fails :too_many_cells
+}
+
+fn rounded(wind: F64, current: F64, wave: F64) -> Levels? {
+  round_weather(with_headings([0.0]), Weather { wind, current, wave })
+}
+
+test rounded {
+  10.0, 0.5, 4.0                => Levels { wind: 1, current: 1, wave: 2 }
+  10.000001, 0.000001, 1.000001 => Levels { wind: 2, current: 1, wave: 1 }
+  0.0, -0.0, 0.0                => Levels { wind: 0, current: 0, wave: 0 }
+  20.1, 0.0, 0.0                => none
+  0.0, 0.6, 0.0                 => none
+  0.0, 0.0, 4.1                 => none
+}
+
+test "a broken reading is refused, even beside one that's beyond the grid" {
+  bad = each(-0.1, F64.nan(), F64.infinity())
+  expect rounded(bad, 0.0, 0.0) fails BadReading { axis: :wind }
+  expect rounded(99.0, bad, 0.0) fails BadReading { axis: :current }
+  expect rounded(99.0, 0.0, bad) fails BadReading { axis: :wave }
+  expect around([0.0], F64.nan()) fails BadReading { axis: :heading }
+}
+
+fn around(headings: [F64], heading: F64) -> (Size, Size)? {
+  headings_around(with_headings(headings), heading)
+}
+
+test "a heading lies between its neighbors, around the circle" {
+  headings = [10.0, 130.0, 250.0]
+  expect around(headings, each(130.0, 490.0, -230.0)) == (1, 1)
+  expect around(headings, 130.1) == (1, 2)
+  expect around(headings, each(251.0, 360.0, 0.0, 9.0, -1e-20)) == (2, 0)
+}
+
+test "a half circle that wasn't simulated has no neighbors" {
+  expect around([0.0, 90.0, 180.0], 270.0) is none
+  expect around([0.0, 180.0, 270.0], 90.0) is none
+  expect around([0.0, 90.0, 180.0], 180.0) == (2, 2)
+  expect around([45.0], 45.0) == (0, 0) and around([45.0], 46.0) is none
+}
