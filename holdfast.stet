@@ -4,6 +4,7 @@
 pub module
 
 import ./src/grid as grids
+import ./src/tables
 
 pub type Axis = grids.Axis
 pub type BadGrid = grids.BadGrid
@@ -11,3 +12,5 @@ pub type BadReading = grids.BadReading
 pub type Cell = grids.Cell
 pub type Grid = grids.Grid
 pub type Weather = grids.Weather
+pub type Table = tables.Table
+pub type WrongSize = tables.WrongSize
