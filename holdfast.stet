@@ -3,6 +3,7 @@
 
 pub module
 
+import ./src/boundary
 import ./src/grid as grids
 import ./src/tables
 
@@ -12,5 +13,6 @@ pub type BadReading = grids.BadReading
 pub type Cell = grids.Cell
 pub type Grid = grids.Grid
 pub type Weather = grids.Weather
+pub type StrayPass = boundary.StrayPass
 pub type Table = tables.Table
 pub type WrongSize = tables.WrongSize

@@ -1,4 +1,6 @@
+import random
 import ./grid { Cell, Grid }
+import ./tables { Table }
 
 // A grid with evenly spaced headings, whose weather values are 0, 1, 2 and so on.
 pub fn grid_of(headings: Size, winds: Size, currents: Size, waves: Size) -> Grid {
@@ -20,4 +22,40 @@ pub fn cells_of(grid: Grid) -> List<Cell> {
   }
 
   cells
+}
+
+// A table with a sloping boundary that wanders with the heading, and with some results flipped.
+pub fn rough_table(grid: Grid, seed: u32, flips: Size) -> Table {
+  var rng = random.new(seed), results = Table.new(grid)
+  cells = cells_of(grid)
+  (per_current, per_wave) = (rng.below(4), rng.below(4))
+  var thrust = rng.below(2 * grid.winds.size + 6), heading = 0
+  for cell in cells {
+    if cell.heading > heading {
+      heading = cell.heading
+      thrust += rng.below(5) - 2
+    }
+
+    results.set(cell, 2 * cell.wind + per_current * cell.current + per_wave * cell.wave < thrust)
+  }
+
+  for _ in 0..flips {
+    cell = cells[rng.below(cells.size)]
+    results.set(cell, not results.passes(cell))
+  }
+
+  results
+}
+
+// The spec's rule, worked the slow way: a cell counts as a pass only if nothing milder failed.
+pub fn is_trusted(results: Table, cell: Cell) -> Bool {
+  for wind in 0..=cell.wind {
+    for current in 0..=cell.current {
+      for wave in 0..=cell.wave {
+        if not results.passes(Cell { heading: cell.heading, wind, current, wave }) { return false }
+      }
+    }
+  }
+
+  true
 }

@@ -1,0 +1,132 @@
+// Reduces a table to the boundary between passing and failing, one heading at a time.
+
+import ./grid { Cell }
+import ./tables { Table, find_wind }
+
+// The boundary at one heading and wave height. For each current it has a height, which is how many
+// wind levels pass. The heights never rise as the current does.
+pub type Staircase = List<Size>
+
+// A pass that was treated as a failure, and a failure in milder weather that contradicts it.
+pub data StrayPass { cell: Cell, milder_failure: Cell }
+
+// Returns a heading's staircase for each wave height.
+pub fn staircases_at(results: Table, heading: Size) -> List<Staircase> {
+  var first_failures = List<List<Size>>()
+  for wave in 0..results.grid.waves.size {
+    first_failures.push(List.filled_by(results.grid.currents.size, current => {
+      find_wind(results, Cell { heading, wind: 0, current, wave }, passes: false)
+    }))
+  }
+
+  nest(first_failures, results.grid.currents.size)
+}
+
+// Takes the lowest failing wind level for each wave and current, and returns the highest staircases
+// that have no failure under them.
+fn nest(first_failures: [List<Size>], currents: Size) -> List<Staircase> {
+  require every row in first_failures { row.size == currents }
+  claim result.size == first_failures.size and every stairs in result { stairs.size == currents }
+
+  // Nothing passes beyond a failure in the same or milder weather.
+  claim every wave, stairs in result { is_safe(stairs, first_failures[..wave + 1]) }
+
+  // No staircase is lower than some failure forces it to be.
+  claim every wave, stairs in result { is_tight(stairs, first_failures[..wave + 1]) }
+
+  var staircases = List<Staircase>()
+  for wave, row in first_failures {
+    invariant staircases.size == wave and every stairs in staircases { stairs.size == currents }
+    invariant every done, stairs in staircases { is_safe(stairs, first_failures[..done + 1]) }
+    invariant every done, stairs in staircases { is_tight(stairs, first_failures[..done + 1]) }
+
+    stairs = if wave == 0 {
+      highest_under(row, row)
+    } else {
+      highest_under(row, staircases[wave - 1])
+    }
+
+    staircases.push(stairs)
+  }
+
+  staircases
+}
+
+spec fn is_safe(stairs: [Size], rows: [List<Size>]) -> Bool {
+  every current, height in stairs {
+    every row in rows {
+      every milder, failure in row { milder > current or height <= failure }
+    }
+  }
+}
+
+spec fn is_tight(stairs: [Size], rows: [List<Size>]) -> Bool {
+  every current, height in stairs {
+    any row in rows {
+      any milder, failure in row { milder <= current and height == failure }
+    }
+  }
+}
+
+// Returns the highest staircase that fits under both of two limits.
+fn highest_under(a: [Size], b: [Size]) -> Staircase {
+  require a.size == b.size
+  claim result.size == a.size
+  claim every i, height in result {
+    every j in 0..=i { height <= a[j] and height <= b[j] }
+  }
+
+  claim every i, height in result {
+    any j in 0..=i { height == a[j] or height == b[j] }
+  }
+
+  var stairs = copy a
+  for i in 0..a.size {
+    stairs[i] = min(a[i], b[i])
+    if i > 0 { stairs[i] = min(stairs[i], stairs[i - 1]) }
+  }
+
+  stairs
+}
+
+// Calls report for each pass that lies above a heading's staircases, in the order of a table's
+// bits.
+pub fn each_stray_pass<E>(
+  results: Table,
+  heading: Size,
+  staircases: [Staircase],
+  report: fn(StrayPass) fails E,
+) fails E {
+  winds = results.grid.winds.size
+  for wave, stairs in staircases {
+    for current, height in stairs {
+      if height == winds { continue }
+      edge = Cell { heading, wind: height, current, wave }
+      first = find_wind(results, edge, passes: true)
+      if first == winds { continue }
+
+      milder_failure = failure_behind(results, staircases, edge)
+      for wind in first..winds {
+        cell = Cell { ..edge, wind }
+        if results.passes(cell) { report(StrayPass { cell, milder_failure }) }
+      }
+    }
+  }
+}
+
+// Follows the boundary toward milder weather, from a cell just above it to the failure that put it
+// there. If such a cell passed, then its height came from one of its two milder neighbors.
+fn failure_behind(results: Table, staircases: [Staircase], edge: Cell) -> Cell {
+  var cell = edge
+  while results.passes(cell) {
+    decreases cell.current + cell.wave
+
+    if cell.current > 0 and staircases[cell.wave][cell.current - 1] == edge.wind {
+      cell.current -= 1
+    } else {
+      cell.wave -= 1
+    }
+  }
+
+  cell
+}
