@@ -23,3 +23,4 @@
 ## Other rules that a user would notice
 - A heading outside 0° to 360° is wrapped in floating point, so it may land a hair beside a grid
   heading, and then needs both neighbors to pass.
+- Weather beyond the grid is `:not_simulated`, even if milder weather already fails.

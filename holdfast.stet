@@ -4,15 +4,114 @@
 pub module
 
 import ./src/boundary
+import ./src/chain { Chain }
 import ./src/grid as grids
+import ./src/steps { Shape }
 import ./src/tables
 
 pub type Axis = grids.Axis
 pub type BadGrid = grids.BadGrid
 pub type BadReading = grids.BadReading
 pub type Cell = grids.Cell
+pub type FreshInterval = chain.FreshInterval
 pub type Grid = grids.Grid
 pub type Weather = grids.Weather
 pub type StrayPass = boundary.StrayPass
 pub type Table = tables.Table
 pub type WrongSize = tables.WrongSize
+
+// Only :holds is an approval. :not_simulated means that the question lies outside the grid.
+pub type Verdict = holds(Margin) | loses_position | not_simulated
+
+pub data Margin {
+  // How much more wind the ship could take, if the current and the waves stay as they are.
+  extra_wind: F64,
+
+  // The strongest wind that's approved, which is one of the grid's values.
+  wind_limit: F64,
+
+  // Whether no stronger wind was simulated, so that the real margin may be larger.
+  is_top_of_grid: Bool,
+}
+
+pub type BadCase = duplicate(Text) | other_grid(Text)
+
+BadCase is Shown {
+  fn text(self) -> Text {
+    match self {
+      :duplicate(name) => "the index already has the failure case \"{name}\""
+      :other_grid(name) => "the table for \"{name}\" isn't on the index's grid"
+    }
+  }
+}
+
+pub data UnknownCase { name: Text }
+
+UnknownCase is Shown {
+  fn text(self) -> Text { "the index has no failure case \"{@name}\"" }
+}
+
+// Each failure case has a chain of staircases for each wave height.
+pub type Index {
+  pub readonly grid: Grid,
+  fresh_interval: FreshInterval,
+  cases: Map<Text, List<Chain>>,
+}
+
+// A longer interval between fresh starts makes the index smaller, and a verdict slower.
+pub fn Index.new(take grid: Grid, fresh_interval: FreshInterval = 16) -> Index {
+  Index { grid, fresh_interval, cases: Map() }
+}
+
+// Adds the table for a failure case, such as "intact" or "bow tunnel lost". A pass that lies beyond
+// a failure in milder weather is given to report, and stored as a failure. To refuse such a table,
+// have report fail. If this call fails, the index is left as it was.
+pub fn Index.add<E>(edit self, failure_case: Str, results: Table, report: fn(StrayPass) fails E)
+    fails BadCase | E {
+  claim if fails { identical(self, old self) }
+
+  if @cases.has(failure_case) { fail BadCase.duplicate(failure_case) }
+  if results.grid != @grid { fail BadCase.other_grid(failure_case) }
+
+  shape = Shape { winds: @grid.winds.size, currents: @grid.currents.size }
+  var writers = List.filled(@grid.waves.size, chain.Writer.new(shape, @fresh_interval))
+  for heading in 0..@grid.headings.size {
+    staircases = boundary.staircases_at(results, heading)
+    boundary.each_stray_pass(results, heading, staircases, report)
+    for wave, stairs in take staircases { writers[wave].push(stairs) }
+  }
+
+  var chains = List<Chain>()
+  for writer in take writers { chains.push(writer.finish()) }
+  @cases[failure_case] = chains
+}
+
+// Returns the names in the order that they were added.
+pub fn Index.failure_cases(self) -> List<Text> { @cases.keys() }
+
+// Says whether the ship holds its position, and with what margin. Weather between grid values is
+// rounded up, and a heading between two of the grid's gets the worse of their answers.
+pub fn Index.verdict(self, failure_case: Str, heading: F64, weather: Weather) -> Verdict
+    fails UnknownCase | BadReading {
+  chains = @cases.get(failure_case) else fail UnknownCase { name: failure_case }
+  around = grids.headings_around(@grid, heading)
+  levels = grids.round_weather(@grid, weather) else return :not_simulated
+  (before, after) = around else return :not_simulated
+
+  height = chains[levels.wave].lower_height(before, after, levels.current)
+  if levels.wind < height {
+    :holds(margin(@grid.winds, height, weather.wind))
+  } else {
+    :loses_position
+  }
+}
+
+// Returns the margin for a wind that's within the lowest `height` wind levels.
+fn margin(winds: [F64], height: Size, wind: F64) -> Margin {
+  wind_limit = winds[height - 1]
+
+  // If the subtraction rounded up, the wind plus its margin could be just past the limit.
+  difference = wind_limit - wind
+  extra_wind = if wind + difference > wind_limit { difference.nextafter(0.0) } else { difference }
+  Margin { extra_wind, wind_limit, is_top_of_grid: height == winds.size }
+}

@@ -134,3 +134,17 @@ pub inline fn Chain.each_height(
     if heading >= first { visit(heading, height) }
   }
 }
+
+// Returns the lower of two headings' heights at one current. Neighbors share one walk.
+pub fn Chain.lower_height(self, before: Size, after: Size, current: Size) -> Size {
+  var lowest = @shape.winds
+  if before <= after <= before + 1 {
+    @each_height(before, after, current, (_, height) => { lowest = min(lowest, height) })
+  } else {
+    for heading in [before, after] {
+      @each_height(heading, heading, current, (_, height) => { lowest = min(lowest, height) })
+    }
+  }
+
+  lowest
+}

@@ -1,0 +1,136 @@
+import holdfast {
+  BadCase, BadReading, Cell, Grid, Index, Margin, StrayPass, Table, UnknownCase, Verdict, Weather,
+}
+import random
+import /src/helpers { grid_of, rough_table }
+import ./plain
+
+// Head or stern to the weather, this ship holds a load of 30. On the beam, it holds 20.
+fn small_table() -> Table {
+  grid = Grid.new([0.0, 90.0, 180.0, 270.0], [5.0, 10.0, 20.0, 30.0], [0.0, 1.0], [0.0, 2.0])
+  Table.filled_by(grid, (heading, weather) => {
+    load = weather.wind + 10.0 * weather.current + 5.0 * weather.wave
+    load <= if heading == 0.0 or heading == 180.0 { 30.0 } else { 20.0 }
+  })
+}
+
+fn index_of(results: Table) -> Index {
+  var index = Index.new(results.grid)
+  index.add("intact", results, stray => fail stray)
+  index
+}
+
+fn judged(heading: F64, wind: F64, current: F64, wave: F64) -> Verdict {
+  index_of(small_table()).verdict("intact", heading, Weather { wind, current, wave })
+}
+
+fn holds(extra_wind: F64, wind_limit: F64) -> Verdict {
+  :holds(Margin { extra_wind, wind_limit, is_top_of_grid: wind_limit == 30.0 })
+}
+
+test "verdicts, worked by hand" {
+  expect judged(0.0, 12.0, 0.0, 0.0) == holds(18.0, 30.0)
+  expect judged(0.0, 12.0, 0.1, 0.0) == holds(8.0, 20.0)
+  expect judged(359.0, 20.0, 0.0, 0.0) == holds(0.0, 20.0)
+  expect judged(1.0, 20.1, 0.0, 0.0) == :loses_position
+  expect judged(0.0, 12.0, 0.1, 0.1) == :loses_position
+  expect judged(90.0, 0.0, 1.0, 2.0) == :loses_position
+  expect judged(0.0, 30.1, 0.0, 0.0) == :not_simulated
+}
+
+const calm = Weather { wind: 0.0, current: 0.0, wave: 0.0 }
+
+test "each failure case has its own answers" {
+  var index = index_of(small_table())
+  index.add("blackout", Table.new(index.grid), stray => fail stray)
+  expect index.failure_cases() == ["intact", "blackout"]
+  expect index.verdict("intact", 0.0, calm) is :holds(_)
+  expect index.verdict("blackout", 0.0, calm) == :loses_position
+  expect index.verdict("Intact", 0.0, calm) fails UnknownCase { name: "Intact" }
+}
+
+test "a broken reading gets no verdict" {
+  index = index_of(small_table())
+  expect index.verdict("intact", F64.nan(), Weather { ..calm, wind: 99.0 }) fails BadReading {
+    axis: :heading,
+  }
+
+  expect index.verdict("intact", 0.0, Weather { ..calm, current: -3.0 }) fails BadReading {
+    axis: :current,
+  }
+}
+
+test "a pass beyond a failure is reported, and isn't approved" {
+  var results = small_table(), index = Index.new(results.grid), strays = List<StrayPass>()
+  cell = Cell { heading: 1, wind: 3, current: 1, wave: 0 }
+  results.set(cell, true)
+  index.add("intact", results, stray => strays.push(stray))
+  expect strays == [StrayPass { cell, milder_failure: Cell { ..cell, wind: 2 } }]
+  expect index.verdict("intact", 90.0, Weather { wind: 30.0, current: 1.0, wave: 0.0 })
+    == :loses_position
+}
+
+test "a table that's refused leaves the index as it was" {
+  var index = index_of(small_table()), flawed = small_table()
+  flawed.set(Cell { heading: 3, wind: 0, current: 0, wave: 0 }, false)
+  expect index.add("flawed", flawed, stray => fail stray) fails StrayPass { .. }
+  expect index.add("intact", flawed, _ => {}) fails BadCase.duplicate("intact")
+
+  // This grid has the same sizes, but other values.
+  expect index.add("other", Table.new(grid_of(4, 4, 2, 2)), _ => {}) fails BadCase.other_grid(
+    "other"
+  )
+  expect index.failure_cases() == ["intact"]
+  expect index.verdict("intact", 270.0, calm) is :holds(_)
+}
+
+test "the wind plus its margin still holds, though decimals round" {
+  var rounded_up = 0
+  for tenths in 1..100 {
+    limit = F64(tenths) / 10.0
+    index = index_of(Table.from_bits(Grid.new([0.0], [limit, 99.0], [0.0], [0.0]), [0b01]))
+    for milder in 0..=tenths {
+      wind = F64(milder) / 10.0
+      :holds(margin) = index.verdict("intact", 0.0, Weather { ..calm, wind }) else panic("refused")
+      expect index.verdict("intact", 0.0, Weather { ..calm, wind: wind + margin.extra_wind })
+        is :holds(_)
+      expect margin.extra_wind >= (limit - wind).nextafter(0.0)
+      rounded_up += Int(wind + (limit - wind) > limit)
+    }
+  }
+
+  expect rounded_up > 0
+}
+
+type Few = Int where 1 <= it <= 12
+type Flips = Int where 0 <= it <= 12
+
+// Returns weather that's on the grid of `grid_of`, between its values or just beyond them.
+fn some_weather(grid: Grid, edit rng: random.Rng) -> Weather {
+  Weather {
+    wind: F64(rng.below(4 * grid.winds.size - 2)) / 4.0,
+    current: F64(rng.below(4 * grid.currents.size - 2)) / 4.0,
+    wave: F64(rng.below(4 * grid.waves.size - 2)) / 4.0,
+  }
+}
+
+test "verdicts match the plain version" (seed: u32, headings: Few, interval: Few, flips: Flips) {
+  results = rough_table(grid_of(headings, winds: 12, currents: 4, waves: 3), seed, flips)
+  var index = Index.new(results.grid, interval), rng = random.new(seed)
+  index.add("rough", results, _ => {})
+  for _ in 0..100 {
+    heading = F64(rng.below(48)) * 7.5
+    weather = some_weather(results.grid, edit rng)
+    expected: Verdict = match plain.answer(results, heading, weather) {
+      :holds_up_to(limit) => :holds(margin_up_to(limit, weather))
+      :loses_position => :loses_position
+      :not_simulated => :not_simulated
+    }
+
+    expect index.verdict("rough", heading + 360.0 * F64(rng.below(3) - 1), weather) == expected
+  }
+}
+
+fn margin_up_to(wind_limit: F64, weather: Weather) -> Margin {
+  Margin { extra_wind: wind_limit - weather.wind, wind_limit, is_top_of_grid: wind_limit == 11.0 }
+}
