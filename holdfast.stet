@@ -34,6 +34,8 @@ pub data Margin {
   is_top_of_grid: Bool,
 }
 
+pub data Choice { heading: F64, margin: Margin }
+
 pub type BadCase = duplicate(Text) | other_grid(Text)
 
 BadCase is Shown {
@@ -104,6 +106,24 @@ pub fn Index.verdict(self, failure_case: Str, heading: F64, weather: Weather) ->
   } else {
     :loses_position
   }
+}
+
+// Returns each of the grid's headings at which the ship holds its position, with the most margin
+// first, and equal margins in order of heading. It returns none if the weather is beyond the grid.
+pub fn Index.best_headings(self, failure_case: Str, weather: Weather) -> List<Choice>?
+    fails UnknownCase | BadReading {
+  chains = @cases.get(failure_case) else fail UnknownCase { name: failure_case }
+  levels = try grids.round_weather(@grid, weather)
+
+  var holding = List<(Size, Size)>()
+  chains[levels.wave].each_height(0, @grid.headings.size - 1, levels.current, (heading, height) => {
+    if levels.wind < height { holding.push((heading, height)) }
+  })
+
+  holding.sort_by_int(((_, height)) => @grid.winds.size - height)
+  holding.map(((heading, height)) => {
+    Choice { heading: @grid.headings[heading], margin: margin(@grid.winds, height, weather.wind) }
+  })
 }
 
 // Returns the margin for a wind that's within the lowest `height` wind levels.

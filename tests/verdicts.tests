@@ -1,5 +1,6 @@
 import holdfast {
-  BadCase, BadReading, Cell, Grid, Index, Margin, StrayPass, Table, UnknownCase, Verdict, Weather,
+  BadCase, BadReading, Cell, Choice, Grid, Index, Margin, StrayPass, Table, UnknownCase, Verdict,
+  Weather,
 }
 import random
 import /src/helpers { grid_of, rough_table }
@@ -133,4 +134,41 @@ test "verdicts match the plain version" (seed: u32, headings: Few, interval: Few
 
 fn margin_up_to(wind_limit: F64, weather: Weather) -> Margin {
   Margin { extra_wind: wind_limit - weather.wind, wind_limit, is_top_of_grid: wind_limit == 11.0 }
+}
+
+fn best(wind: F64, current: F64) -> List<F64>? {
+  choices =
+    try index_of(small_table()).best_headings("intact", Weather { wind, current, wave: 0.0 })
+  choices.map(choice => choice.heading)
+}
+
+test "best headings, worked by hand" {
+  expect best(10.0, 0.0) == [0.0, 180.0, 90.0, 270.0]
+  expect best(20.1, 0.0) == [0.0, 180.0]
+  expect best(20.1, 0.1) == []
+  expect best(30.1, 0.0) is none
+  expect best(-1.0, 0.0) fails BadReading { axis: :wind }
+  expect index_of(small_table()).best_headings("other", calm) fails UnknownCase { name: "other" }
+}
+
+test "best headings match the plain version" (seed: u32, interval: Few, flips: Flips) {
+  results = rough_table(grid_of(headings: 36, winds: 12, currents: 3, waves: 2), seed, flips)
+  var index = Index.new(results.grid, interval), rng = random.new(seed)
+  index.add("rough", results, _ => {})
+  for _ in 0..10 {
+    weather = some_weather(results.grid, edit rng)
+    answers =
+      results.grid.headings.map(heading => (heading, plain.answer(results, heading, weather)))
+    var expected = List<Choice>()
+    for limit in reverse results.grid.winds {
+      for (heading, answer) in answers {
+        if answer == :holds_up_to(limit) {
+          expected.push(Choice { heading, margin: margin_up_to(limit, weather) })
+        }
+      }
+    }
+
+    choices = index.best_headings("rough", weather)
+    if answers[0].1 == :not_simulated { expect choices is none } else { expect choices == expected }
+  }
 }
