@@ -110,6 +110,47 @@ inline fn move_at(bits: [u8], body: Int, shape: Shape, patch: Patch, current: Si
     - patch.bias
 }
 
+// Checks bits that came from outside, and finds their fresh starts. Returns none unless they hold a
+// valid staircase for each heading, and then only the zeros that fill the last byte.
+pub fn Chain.from_bits(
+  bits: [u8],
+  shape: Shape,
+  interval: FreshInterval,
+  headings: Size,
+) -> Chain? {
+  var position = 0, fresh_starts = List<Int>(), heights = List.filled(shape.currents, 0)
+  for heading in 0..headings {
+    is_fresh = heading % interval == 0
+    if is_fresh { fresh_starts.push(position) }
+    body = position + tag_bits
+    if patch_in(low_bits.peek_at(bits, position), shape) is some(patch) {
+      if is_fresh or patch.count > shape.currents { return none }
+      for current in 0..patch.count {
+        heights[current] += move_at(bits, body, shape, patch, current)
+      }
+
+      if not is_staircase(heights, shape) { return none }
+      position = body + move_offset(shape, patch, patch.count)
+    } else {
+      if not steps.read_all(bits, body, shape, edit heights) { return none }
+      position = body + steps.size_in_bits(shape)
+    }
+  }
+
+  if position.ceil_div(8) != bits.size or low_bits.peek_at(bits, position) != 0 { return none }
+  Chain { shape, interval, bits, fresh_starts }
+}
+
+fn is_staircase(heights: [Int], shape: Shape) -> Bool {
+  var level: Int = shape.winds
+  for height in heights {
+    if height > level { return false }
+    level = height
+  }
+
+  level >= 0
+}
+
 // Calls visit with each heading from first to last, and its staircase's height at one current.
 pub inline fn Chain.each_height(
   self,

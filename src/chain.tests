@@ -32,6 +32,7 @@ test "a staircase that's unlike its neighbor is written as step bits" {
 
 fn expect_read_back(winds: Size, interval: FreshInterval, staircases: List<List<Size>>) {
   chain = chain_of(winds, interval, staircases)
+  expect Chain.from_bits(chain.bits, chain.shape, interval, staircases.size) == chain
   for current in 0..staircases[0].size {
     for first in 0..staircases.size {
       var next = first
@@ -68,4 +69,23 @@ test "any staircases read back, from any heading" (seed: u32, interval: Few, hea
   }
 
   expect_read_back(winds, interval, staircases)
+}
+
+fn is_accepted(digits: Str) -> Bool {
+  Chain.from_bits(packed(digits), Shape { winds: 2, currents: 2 }, interval: 2, headings: 2)
+    is not none
+}
+
+test is_accepted {
+  "111 0110 100 10 0 1"    => true
+  "000 00 000 00"          => false  // The fresh start is a patch.
+  "111 0111 000 00"        => false  // There are too many steps across.
+  "111 0100 000 00"        => false  // There are too few.
+  "111 0110 000 11"        => false  // The patch covers three currents.
+  "111 1100 100 10 0 1"    => false  // A height rises above the strongest wind.
+  "111 0011 100 01 1 1 0"  => false  // A height falls below 0.
+  "111 0110 100 01 0 0 1"  => false  // The stronger current has the greater height.
+  "111 0110 0"             => false  // The patch is cut short.
+  "111 0110 000 00 1"      => false  // The padding isn't zero.
+  "111 0110 000 00 0000 0" => false  // There's a spare byte.
 }

@@ -38,6 +38,28 @@ inline fn write_zeros(edit writer: low_bits.Writer, count: Size) {
   for done in 0..count by 32 { writer.put(0, min(count - done, 32)) }
 }
 
+// Reads all the heights of the staircase that begins at bit `start`. Returns false unless it has
+// just one step across for each current.
+pub fn read_all(bits: [u8], start: Int, shape: Shape, edit heights: [Int]) -> Bool {
+  require heights.size == shape.currents
+
+  var current = 0
+  for offset in 0..size_in_bits(shape) by chunk_bits {
+    width = min(size_in_bits(shape) - offset, chunk_bits)
+    var chunk = low_bits.peek_at(bits, start + offset) & ((u64(1) << width) - 1)
+    while chunk != 0 {
+      decreases heights.size - current
+
+      if current >= heights.size { return false }
+      heights[current] = shape.winds - (offset + chunk.trailing_zeros() - current)
+      current += 1
+      chunk &= chunk - 1
+    }
+  }
+
+  current == heights.size
+}
+
 // Returns one height of the staircase that begins at bit `start`, without working out the others.
 pub inline fn height_at(bits: [u8], start: Int, shape: Shape, current: Size) -> Int {
   var rank: Int = current
