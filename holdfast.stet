@@ -5,6 +5,7 @@ pub module
 
 import ./src/boundary
 import ./src/chain { Chain }
+import ./src/format
 import ./src/grid as grids
 import ./src/steps { Shape }
 import ./src/tables
@@ -15,9 +16,10 @@ pub type BadReading = grids.BadReading
 pub type Cell = grids.Cell
 pub type FreshInterval = chain.FreshInterval
 pub type Grid = grids.Grid
-pub type Weather = grids.Weather
 pub type StrayPass = boundary.StrayPass
 pub type Table = tables.Table
+pub type Unreadable = format.Unreadable
+pub type Weather = grids.Weather
 pub type WrongSize = tables.WrongSize
 
 // Only :holds is an approval. :not_simulated means that the question lies outside the grid.
@@ -86,6 +88,14 @@ pub fn Index.add<E>(edit self, failure_case: Str, results: Table, report: fn(Str
   var chains = List<Chain>()
   for writer in take writers { chains.push(writer.finish()) }
   @cases[failure_case] = chains
+}
+
+pub fn Index.to_bytes(self) -> List<u8> { format.encode(@grid, @fresh_interval, @cases) }
+
+// Loads what to_bytes wrote. It checks every staircase, and keeps them in their coded form.
+pub fn Index.from_bytes(bytes: [u8]) -> Index fails Unreadable {
+  (grid, fresh_interval, cases) = format.decode(bytes)
+  Index { grid, fresh_interval, cases }
 }
 
 // Returns the names in the order that they were added.
