@@ -70,6 +70,10 @@ fn is_magnitude(value: F64) -> Bool { value.is_finite() and value >= 0.0 }
 
 pub fn Grid.cell_count(self) -> Size { @headings.size * @winds.size * @currents.size * @waves.size }
 
+pub fn Grid.weather_at(self, cell: Cell) -> Weather {
+  Weather { wind: @winds[cell.wind], current: @currents[cell.current], wave: @waves[cell.wave] }
+}
+
 // A reading isn't finite, or is a negative wind, current or wave. Rounding a current of -3 up to
 // the grid would take it for slack water.
 pub data BadReading { axis: Axis }

@@ -1,0 +1,71 @@
+// Builds an index as an engineer would ashore, and then loads it as a display would on the bridge.
+
+import holdfast { Cell, Grid, Index, Margin, StrayPass, Table, Weather }
+import ./vessel { Thrust }
+
+fn main() {
+  saved = build_index().to_bytes()
+  index = Index.from_bytes(saved)
+  results = index.grid.cell_count() * index.failure_cases().size
+  Console.print("{results.with_commas()} results are stored in {saved.size.with_commas()} bytes.")
+
+  (heading, weather) = (52.0, Weather { wind: 17.3, current: 0.85, wave: 2.8 })
+  Console.print("\nNow at {describe(heading, weather)}")
+  for failure_case in index.failure_cases() { show(index, failure_case, heading, weather) }
+}
+
+fn build_index() -> Index {
+  grid = Grid.new(axis(24, 15.0), axis(81, 0.5), axis(21, 0.125), axis(17, 0.5))
+  var index = Index.new(grid)
+
+  intact = simulate_all(grid, Thrust { surge: 900.0, sway: 800.0 })
+  index.add("intact", intact, stray => warn(grid, stray))
+
+  // Suppose that one run passed by mistake.
+  var weakened = simulate_all(grid, Thrust { surge: 450.0, sway: 380.0 })
+  weakened.set(Cell { heading: 6, wind: 60, current: 8, wave: 6 }, passes: true)
+  index.add("port switchboard lost", weakened, stray => warn(grid, stray))
+  index
+}
+
+fn axis(count: Size, step: F64) -> List<F64> { List.filled_by(count, i => F64(i) * step) }
+
+fn simulate_all(grid: Grid, thrust: Thrust) -> Table {
+  Table.filled_by(grid, (heading, weather) => vessel.holds(thrust, heading, weather))
+}
+
+fn warn(grid: Grid, stray: StrayPass) {
+  Console.print("Dropped the pass at {describe_cell(grid, stray.cell)},")
+  Console.print("since a run failed at {describe_cell(grid, stray.milder_failure)}.")
+}
+
+fn show(index: Index, failure_case: Str, heading: F64, weather: Weather) {
+  verdict = match index.verdict(failure_case, heading, weather) {
+    :holds(margin) => "holds, with {spare(margin)} of wind to spare"
+    :loses_position => "LOSES POSITION"
+    :not_simulated => "NOT SIMULATED"
+  }
+
+  Console.print("\n{failure_case}: {verdict}")
+  choices = index.best_headings(failure_case, weather) else return
+  for choice in choices.first_items(8) {
+    bar = "#".repeat(choice.margin.extra_wind.to_int_clamped(0, 24))
+    Console.print(
+      "  {choice.heading.to_fixed(0).pad_start(3)}° {bar.pad_end(24)} {spare(choice.margin)}"
+    )
+  }
+}
+
+// This rounds down, so that the screen never shows more margin than there is.
+fn spare(margin: Margin) -> Text {
+  shown = ((margin.extra_wind * 10.0).floor() / 10.0).to_fixed(1)
+  if margin.is_top_of_grid { "{shown} m/s or more" } else { "{shown} m/s" }
+}
+
+fn describe_cell(grid: Grid, cell: Cell) -> Text {
+  describe(grid.headings[cell.heading], grid.weather_at(cell))
+}
+
+fn describe(heading: F64, weather: Weather) -> Text {
+  "{heading}°, wind {weather.wind} m/s, current {weather.current} m/s, waves {weather.wave} m"
+}
