@@ -1,0 +1,128 @@
+// Indexes 2.4 billion results, checks every height after saving and loading them, and prints how
+// long each call takes.
+
+import holdfast { Cell, Grid, Index, Table, Weather }
+import random
+import cursor/low_bits
+import /demo/vessel { Thrust }
+
+const case_count = 32
+
+fn main() {
+  grid = Grid.new(axis(360, 1.0), axis(101, 0.5), axis(51, 0.05), axis(41, 0.25))
+  names = List.filled_by(case_count, i => "case {i}")
+  built = build(grid, names)
+
+  start = Clock.monotonic()
+  saved = built.to_bytes()
+  saved_at = Clock.monotonic()
+  index = Index.from_bytes(saved)
+  Console.print("to_bytes: {saved_at - start}, from_bytes: {Clock.monotonic() - saved_at}")
+  raw_size = grid.cell_count() * case_count / 8
+  Console.print("{raw_size.with_commas()} bytes became {saved.size.with_commas()}")
+  if saved.size * 50 > raw_size { panic("the index has grown") }
+
+  for i, name in names { check_limits(index, name, thrust_in(i)) }
+  time_questions(index, names)
+  check_worst_table(grid)
+}
+
+fn axis(count: Size, step: F64) -> List<F64> { List.filled_by(count, i => F64(i) * step) }
+
+fn thrust_in(failure_case: Int) -> Thrust {
+  Thrust { surge: 900.0 - 15.0 * F64(failure_case), sway: 800.0 - 16.0 * F64(failure_case) }
+}
+
+fn passing_winds(grid: Grid, thrust: Thrust, heading: F64, current: F64, wave: F64) -> Size {
+  limit = vessel.squared_wind_limit(thrust, heading, current, wave)
+  grid.winds.partition_point(wind => wind * wind <= limit)
+}
+
+fn build(grid: Grid, names: [Text]) -> Index {
+  var index = Index.new(grid), spent = 0s
+  for i, name in names {
+    results = simulate_all(grid, thrust_in(i))
+    start = Clock.monotonic()
+    index.add(name, results, stray => fail stray)
+    spent += Clock.monotonic() - start
+  }
+
+  Console.print("add: {spent} for {(grid.cell_count() * names.size).with_commas()} results")
+  index
+}
+
+fn simulate_all(grid: Grid, thrust: Thrust) -> Table {
+  var writer = low_bits.Writer.new()
+  for heading in grid.headings {
+    for wave in grid.waves {
+      for current in grid.currents {
+        passes = passing_winds(grid, thrust, heading, current, wave)
+        for at in 0..passes by 32 { writer.put(-1, min(passes - at, 32)) }
+        for at in passes..grid.winds.size by 32 { writer.put(0, min(grid.winds.size - at, 32)) }
+      }
+    }
+  }
+
+  Table.from_bits(grid, writer.finish())
+}
+
+fn check_limits(index: Index, name: Str, thrust: Thrust) {
+  grid = index.grid
+  for wave in grid.waves {
+    for current in grid.currents {
+      var expected = List<(F64, F64)>()
+      for heading in grid.headings {
+        passes = passing_winds(grid, thrust, heading, current, wave)
+        if passes > 0 { expected.push((heading, grid.winds[passes - 1])) }
+      }
+
+      expected.sort_by(((_, limit)) => -limit)
+      choices =
+        index.best_headings(name, Weather { wind: 0.0, current, wave }) else panic("off the grid")
+      if choices.map(choice => (choice.heading, choice.margin.wind_limit)) != expected {
+        panic("{name} has wrong limits at current {current} and wave {wave}")
+      }
+    }
+  }
+}
+
+fn time_questions(index: Index, names: [Text]) {
+  var rng = random.new(1), approved = 0, listed = 0
+  questions = List.filled_by(1_000_000, _ => {
+    weather = Weather {
+      wind: 30.0 * rng.float(),
+      current: 2.5 * rng.float(),
+      wave: 10.0 * rng.float(),
+    }
+
+    (rng.below(names.size), 360.0 * rng.float(), weather)
+  })
+
+  var start = Clock.monotonic()
+  for (i, heading, weather) in questions {
+    approved += Int(index.verdict(names[i], heading, weather) is :holds(_))
+  }
+
+  Console.print("verdict: {Clock.monotonic() - start} for a million, of which {approved} hold")
+
+  start = Clock.monotonic()
+  for (i, _, weather) in questions[..100_000] {
+    listed += (index.best_headings(names[i], weather) else panic("off the grid")).size
+  }
+
+  Console.print("best_headings: {Clock.monotonic() - start} for 100,000, which list {listed}")
+}
+
+// Only a flat calm fails, so every other cell is a stray pass.
+fn check_worst_table(grid: Grid) {
+  var results = Table.from_bits(grid, List.filled(grid.cell_count() / 8, u8(0xff)))
+  for heading in 0..grid.headings.size {
+    results.set(Cell { heading, wind: 0, current: 0, wave: 0 }, passes: false)
+  }
+
+  var index = Index.new(grid), strays = 0
+  start = Clock.monotonic()
+  index.add("worst", results, _ => { strays += 1 })
+  Console.print("add: {Clock.monotonic() - start} with {strays.with_commas()} stray passes")
+  if strays != grid.cell_count() - grid.headings.size { panic("a stray pass wasn't reported") }
+}
