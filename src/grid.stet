@@ -143,6 +143,9 @@ spec fn is_beyond(values: [F64], reading: F64) -> Bool {
 // or more apart, since head and stern weather say nothing about the beam.
 pub fn headings_around(grid: Grid, heading: F64) -> (Size, Size)? fails BadReading {
   claim succeeds == heading.is_finite()
+  claim if succeeds and 0.0 <= heading < 360.0 and result is some((from, to)) {
+    is_between(grid.headings, from, to, heading)
+  }
 
   if not heading.is_finite() { fail BadReading { axis: :heading } }
   degrees = if 0.0 <= heading < 360.0 { heading } else { heading.floor_mod(360.0) }
@@ -155,4 +158,14 @@ pub fn headings_around(grid: Grid, heading: F64) -> (Size, Size)? fails BadReadi
   } else {
     if headings[0] + 360.0 - headings[last] < 180.0 { (last, 0) } else { none }
   }
+}
+
+// Whether a heading is on one grid value, or else between two that are adjacent on the circle.
+spec fn is_between(headings: [F64], from: Int, to: Int, heading: F64) -> Bool {
+  if not (0 <= from < headings.size and 0 <= to < headings.size) { return false }
+  is_on_grid = to == from and heading == headings[from]
+  is_inside = to == from + 1 and headings[from] < heading < headings[to]
+  is_across_zero =
+    from == headings.size - 1 and to == 0 and (heading > headings[from] or heading < headings[to])
+  is_on_grid or is_inside or is_across_zero
 }
