@@ -117,10 +117,26 @@ fn some_weather(grid: Grid, edit rng: random.Rng) -> Weather {
 
 test "verdicts match the plain version" (seed: u32, headings: Few, interval: Few, flips: Flips) {
   results = rough_table(grid_of(headings, winds: 12, currents: 4, waves: 3), seed, flips)
+  expect_plain_verdicts(results, interval, seed)
+}
+
+// Each bit of `chosen` puts one heading on the grid, so there are gaps of every size.
+test "uneven headings match the plain version" (seed: u32, chosen: u8) {
+  var headings: List<F64> = [20.0]
+  for i in 1..8 {
+    if (chosen >> i) & 1 == 1 { headings.push(20.0 + 45.0 * F64(i)) }
+  }
+
+  winds = List.filled_by(12, i => F64(i))
+  results = rough_table(Grid.new(headings, winds, [0.0, 0.3, 2.0], [0.5, 1.0]), seed, flips: 3)
+  expect_plain_verdicts(results, interval: 3, seed: seed)
+}
+
+fn expect_plain_verdicts(results: Table, interval: Few, seed: u32) {
   var index = Index.new(results.grid, interval), rng = random.new(seed)
   index.add("rough", results, _ => {})
   for _ in 0..100 {
-    heading = F64(rng.below(48)) * 7.5
+    heading = F64(rng.below(144)) * 2.5
     weather = some_weather(results.grid, edit rng)
     expected: Verdict = match plain.answer(results, heading, weather) {
       :holds_up_to(limit) => :holds(margin_up_to(limit, weather))
