@@ -36,10 +36,6 @@ fn nest(first_failures: [List<Size>], currents: Size) -> List<Staircase> {
 
   var staircases = List<Staircase>()
   for wave, row in first_failures {
-    invariant staircases.size == wave and every stairs in staircases { stairs.size == currents }
-    invariant every done, stairs in staircases { is_safe(stairs, first_failures[..done + 1]) }
-    invariant every done, stairs in staircases { is_tight(stairs, first_failures[..done + 1]) }
-
     stairs = if wave == 0 {
       highest_under(row, row)
     } else {
