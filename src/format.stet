@@ -3,7 +3,7 @@
 //   4 bytes   "HFST"
 //   1 byte    the version, which is 1
 //   1 byte    the interval between fresh starts
-//   4 axes    headings, winds, currents and waves. Each is a count, and then that many 64-bit floats
+//   4 axes    headings, winds, currents and waves. Each is a count and that many 64-bit floats
 //   a count   of failure cases. Each has a length and a UTF-8 name, and then a length and a chain
 //             (chain.stet) for each wave height
 //   4 bytes   the CRC-32 of all that's before

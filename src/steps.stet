@@ -61,6 +61,7 @@ pub fn read_all(bits: [u8], start: Int, shape: Shape, edit heights: [Int]) -> Bo
 }
 
 // Returns one height of the staircase that begins at bit `start`, without working out the others.
+// The bits have to come from `write`, or to have passed `read_all`.
 pub inline fn height_at(bits: [u8], start: Int, shape: Shape, current: Size) -> Int {
   var rank: Int = current
   for offset in 0..size_in_bits(shape) by chunk_bits {
