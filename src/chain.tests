@@ -52,6 +52,22 @@ test "a rise and a fall of every size, up to those too wide for a patch" {
   }
 }
 
+test "a patch can reach the last current, however many there are" {
+  power = 1 << each(1..=16)
+  for currents in [power - 1, power, power + 1] {
+    flat = List.filled(currents, Size(20))
+    var dipped = copy flat
+    dipped[currents - 1] = 19
+    chain = chain_of(40, 16, [flat, dipped, flat])
+
+    // The second and third records are patches, with a bias and a move of one bit for each current.
+    patch_size = 3 + currents.to_radix(2, 1).size + 1 + currents
+    expect chain.bits.size == (3 + 40 + currents + 2 * patch_size).ceil_div(8)
+    expect Chain.from_bits(chain.bits, chain.shape, 16, headings: 3) == chain
+    expect [0, 1, 2].map(at => chain.lower_height(at, at, currents - 1)) == [20, 19, 20]
+  }
+}
+
 type Few = Int where 1 <= it <= 20
 
 test "any staircases read back, from any heading" (seed: u32, interval: Few, headings: Few) {

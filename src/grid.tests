@@ -48,6 +48,14 @@ test "a heading lies between its neighbors, around the circle" {
   expect around(headings, each(251.0, 360.0, 0.0, 9.0, -1e-20)) == (2, 0)
 }
 
+test "any gap under half a circle has neighbors, wherever it lies" {
+  for tenths in 1..1800 {
+    gap = F64(tenths) / 10.0
+    expect around([10.0, 10.0 + gap], 10.05) == (0, 1)
+    expect around([0.0, 360.0 - gap], 359.95) == (1, 0)
+  }
+}
+
 test "a half circle that wasn't simulated has no neighbors" {
   expect around([0.0, 90.0, 180.0], 270.0) is none
   expect around([0.0, 180.0, 270.0], 90.0) is none

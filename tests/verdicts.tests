@@ -85,6 +85,23 @@ test "a table that's refused leaves the index as it was" {
   expect index.verdict("intact", 270.0, calm) is :holds(_)
 }
 
+test "a table is refused if any one axis differs, by a value or in length" {
+  var index = index_of(small_table())
+  grid = copy index.grid
+  var axes = [copy grid.headings, copy grid.winds, copy grid.currents, copy grid.waves]
+  edit axis = axes[each(0..4)]
+  last = axis.size - 1
+  match each(0..3) {
+    0 => axis[last] += 0.5
+    1 => axis.push(axis[last] + 0.5)
+    else => axis.truncate(last)
+  }
+
+  other = Table.new(Grid.new(axes[0], axes[1], axes[2], axes[3]))
+  expect index.add("other", other, _ => {}) fails BadCase.other_grid("other")
+  expect index.failure_cases() == ["intact"]
+}
+
 test "the wind plus its margin still holds, though decimals round" {
   var rounded_up = 0
   for tenths in 1..100 {
@@ -96,6 +113,8 @@ test "the wind plus its margin still holds, though decimals round" {
       expect index.verdict("intact", 0.0, Weather { ..calm, wind: wind + margin.extra_wind })
         is :holds(_)
       expect margin.extra_wind >= (limit - wind).nextafter(0.0)
+      expect index.best_headings("intact", Weather { ..calm, wind })
+        == [Choice { heading: 0.0, margin }]
       rounded_up += Int(wind + (limit - wind) > limit)
     }
   }
@@ -130,6 +149,30 @@ test "uneven headings match the plain version" (seed: u32, chosen: u8) {
   winds = List.filled_by(12, i => F64(i))
   results = rough_table(Grid.new(headings, winds, [0.0, 0.3, 2.0], [0.5, 1.0]), seed, flips: 3)
   expect_plain_verdicts(results, interval: 3, seed: seed)
+}
+
+// A row of winds or a staircase is longer than one load here, and a patch's count is wider.
+test "an index of many winds and currents keeps every height" {
+  (winds, currents) = each((57, 64), (130, 65), (64, 130), (200, 257))
+  grid = grid_of(headings: 8, winds: winds, currents: currents, waves: 2)
+  var built = Index.new(grid, fresh_interval: 5)
+  results = Table.filled_by(grid, (heading, weather) => {
+    weather.wind <= sloping_limit(grid, heading, weather)
+  })
+
+  built.add("wide", results, stray => fail stray)
+  index = Index.from_bytes(built.to_bytes())
+  for heading in grid.headings {
+    for current in grid.currents {
+      weather = Weather { wind: 0.0, current, wave: 1.0 }
+      expect index.verdict("wide", heading, weather) is :holds(margin)
+        and margin.wind_limit == sloping_limit(grid, heading, weather)
+    }
+  }
+}
+
+fn sloping_limit(grid: Grid, heading: F64, weather: Weather) -> F64 {
+  (F64(grid.winds.size - 1) - heading / 45.0 - weather.current / 4.0 - weather.wave).floor()
 }
 
 fn expect_plain_verdicts(results: Table, interval: Few, seed: u32) {
