@@ -138,6 +138,9 @@ spec fn is_beyond(values: [F64], reading: F64) -> Bool {
   every value in values { value < reading }
 }
 
+// Headings that are written 180° apart, such as 0.4 and 180.4, can be a hair closer as floats.
+const half_circle = 179.999_999_999
+
 // Returns the positions of the simulated headings on either side of a heading, going around the
 // circle. They're the same if the heading is on the grid. It returns none if they're half a circle
 // or more apart, since head and stern weather say nothing about the beam.
@@ -154,9 +157,9 @@ pub fn headings_around(grid: Grid, heading: F64) -> (Size, Size)? fails BadReadi
   after = headings.partition_point(value => value <= degrees)
   if after > 0 and headings[after - 1] == degrees { return (after - 1, after - 1) }
   if 0 < after <= last {
-    if headings[after] - headings[after - 1] < 180.0 { (after - 1, after) } else { none }
+    if headings[after] - headings[after - 1] < half_circle { (after - 1, after) } else { none }
   } else {
-    if headings[0] + 360.0 - headings[last] < 180.0 { (last, 0) } else { none }
+    if headings[0] + 360.0 - headings[last] < half_circle { (last, 0) } else { none }
   }
 }
 
