@@ -146,8 +146,17 @@ const half_circle = 179.999_999_999
 // or more apart, since head and stern weather say nothing about the beam.
 pub fn headings_around(grid: Grid, heading: F64) -> (Size, Size)? fails BadReading {
   claim succeeds == heading.is_finite()
-  claim if succeeds and 0.0 <= heading < 360.0 and result is some((from, to)) {
-    is_between(grid.headings, from, to, heading)
+
+  // That std's floor_mod gives a number on the circle is only tested.
+  claim if succeeds and 0.0 <= wrapped(heading) < 360.0 {
+    if result is some((from, to)) {
+      is_between(grid.headings, from, to, wrapped(heading))
+        and not is_in_wide_gap(grid.headings, from, to, wrapped(heading))
+    } else {
+      any from in 0..grid.headings.size {
+        is_in_wide_gap(grid.headings, from, next_heading(grid.headings, from), wrapped(heading))
+      }
+    }
   }
 
   if not heading.is_finite() { fail BadReading { axis: :heading } }
@@ -163,8 +172,23 @@ pub fn headings_around(grid: Grid, heading: F64) -> (Size, Size)? fails BadReadi
   }
 }
 
+pub spec fn wrapped(heading: F64) -> F64 {
+  if 0.0 <= heading < 360.0 { heading } else { heading.floor_mod(360.0) }
+}
+
+spec fn next_heading(headings: [F64], from: Int) -> Int {
+  if from == headings.size - 1 { 0 } else { from + 1 }
+}
+
+// Whether a heading is off the grid, between two values that are half a circle or more apart.
+spec fn is_in_wide_gap(headings: [F64], from: Int, to: Int, heading: F64) -> Bool {
+  if not is_between(headings, from, to, heading) or heading == headings[from] { return false }
+  end = if to > from { headings[to] } else { headings[to] + 360.0 }
+  not (end - headings[from] < 179.999_999_999)
+}
+
 // Whether a heading is on one grid value, or else between two that are adjacent on the circle.
-spec fn is_between(headings: [F64], from: Int, to: Int, heading: F64) -> Bool {
+pub spec fn is_between(headings: [F64], from: Int, to: Int, heading: F64) -> Bool {
   if not (0 <= from < headings.size and 0 <= to < headings.size) { return false }
   is_on_grid = to == from and heading == headings[from]
   is_inside = to == from + 1 and headings[from] < heading < headings[to]
