@@ -138,10 +138,29 @@ pub fn Index.best_headings(self, failure_case: Str, weather: Weather) -> List<Ch
 
 // Returns the margin for a wind that's within the lowest `height` wind levels.
 fn margin(winds: [F64], height: Size, wind: F64) -> Margin {
-  wind_limit = winds[height - 1]
+  claim is_margin(result, winds, height, wind)
 
-  // If the subtraction rounded up, the wind plus its margin could be just past the limit.
-  difference = wind_limit - wind
-  extra_wind = if wind + difference > wind_limit { difference.nextafter(0.0) } else { difference }
+  wind_limit = winds[height - 1]
+  extra_wind = spare_wind(wind, wind_limit)
   Margin { extra_wind, wind_limit, is_top_of_grid: height == winds.size }
+}
+
+// The extra wind never reaches past the limit, and is the whole difference unless that would.
+spec fn is_margin(shown: Margin, winds: [F64], height: Int, wind: F64) -> Bool {
+  if not (0 < height <= winds.size) { return false }
+  limit = winds[height - 1]
+  identical(shown.wind_limit, limit)
+    and shown.is_top_of_grid == (height == winds.size)
+    and wind + shown.extra_wind <= limit
+    and if wind + (limit - wind) <= limit { identical(shown.extra_wind, limit - wind) }
+}
+
+fn spare_wind(wind: F64, limit: F64) -> F64 {
+  difference = limit - wind
+  if wind + difference <= limit { return difference }
+
+  // The subtraction rounded up, so the wind plus the difference is just past the limit. The prover
+  // can't follow nextafter, so its answer is checked.
+  smaller = difference.nextafter(0.0)
+  if wind + smaller <= limit { smaller } else { panic("rounding is off by one step at most") }
 }
