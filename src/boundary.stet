@@ -12,14 +12,57 @@ pub data StrayPass { cell: Cell, milder_failure: Cell }
 
 // Returns a heading's staircase for each wave height.
 pub fn staircases_at(results: Table, heading: Size) -> List<Staircase> {
+  claim result.size == results.grid.waves.size
+  claim every wave, stairs in result {
+    stairs.size == results.grid.currents.size
+      and every current, height in stairs { is_height(results, heading, current, wave, height) }
+  }
+
   var first_failures = List<List<Size>>()
   for wave in 0..results.grid.waves.size {
+    invariant first_failures.size == wave
+    invariant every milder, row in first_failures {
+      row.size == results.grid.currents.size
+        and every current, wind in row { is_first_failure(results, heading, current, milder, wind) }
+    }
+
     first_failures.push(List.filled_by(results.grid.currents.size, current => {
       find_wind(results, Cell { heading, wind: 0, current, wave }, passes: false)
     }))
   }
 
   nest(first_failures, results.grid.currents.size)
+}
+
+// The spec's rule: a run counts as a pass only if it passed, and so did each one in milder weather.
+pub spec fn counts_as_pass(
+  results: Table,
+  heading: Int,
+  wind: Int,
+  current: Int,
+  wave: Int,
+) -> Bool {
+  every milder_wave in 0..wave + 1 {
+    every milder_current in 0..current + 1 {
+      every milder_wind in 0..wind + 1 {
+        results.has_pass(heading, milder_wind, milder_current, milder_wave)
+      }
+    }
+  }
+}
+
+// Whether just the lowest `height` wind levels count as passes.
+pub spec fn is_height(results: Table, heading: Int, current: Int, wave: Int, height: Int) -> Bool {
+  0 <= height <= results.grid.winds.size
+    and counts_as_pass(results, heading, height - 1, current, wave)
+    and (height == results.grid.winds.size
+      or not counts_as_pass(results, heading, height, current, wave))
+}
+
+spec fn is_first_failure(results: Table, heading: Int, current: Int, wave: Int, wind: Int) -> Bool {
+  0 <= wind <= results.grid.winds.size
+    and (every milder in 0..wind { results.has_pass(heading, milder, current, wave) })
+    and (wind == results.grid.winds.size or not results.has_pass(heading, wind, current, wave))
 }
 
 // Takes the lowest failing wind level for each wave and current, and returns the highest staircases

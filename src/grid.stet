@@ -70,6 +70,13 @@ fn is_magnitude(value: F64) -> Bool { value.is_finite() and value >= 0.0 }
 
 pub fn Grid.cell_count(self) -> Size { @headings.size * @winds.size * @currents.size * @waves.size }
 
+pub spec fn Grid.has(self, cell: Cell) -> Bool {
+  cell.heading < @headings.size
+    and cell.wind < @winds.size
+    and cell.current < @currents.size
+    and cell.wave < @waves.size
+}
+
 pub fn Grid.weather_at(self, cell: Cell) -> Weather {
   Weather { wind: @winds[cell.wind], current: @currents[cell.current], wave: @waves[cell.wave] }
 }
