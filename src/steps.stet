@@ -5,21 +5,12 @@
 // 0 1 1 0 0 1 0, and every staircase on one grid has the same length.
 
 import cursor/low_bits
+import ./select { select }
 
 pub data Shape { winds: Size, currents: Size }
 
 // One load gives at least this many bits, wherever in a byte it starts.
 const chunk_bits = 56
-
-const low_bit_of_each_byte: u64 = 0x0101_0101_0101_0101
-const high_bit_of_each_byte: u64 = 0x8080_8080_8080_8080
-
-// Item 8 * byte + rank is the position of the set bit that has `rank` others below it.
-const positions_in_byte: List<u8> = List.filled_by(256 * 8, item => {
-  var byte = u8(item / 8)
-  for _ in 0..item % 8 { byte &= byte -% 1 }
-  u8(byte.trailing_zeros())
-})
 
 pub fn size_in_bits(shape: Shape) -> Int { shape.winds + shape.currents }
 
@@ -75,22 +66,4 @@ pub inline fn height_at(bits: [u8], start: Int, shape: Shape, current: Size) -> 
   }
 
   panic("a staircase has a step for each current")
-}
-
-// Returns the position of the set bit that has `rank` others below it, with no branch.
-inline fn select(word: u64, rank: Int) -> Int {
-  require 0 <= rank < word.count_ones()
-  tested claim (word >> result) & 1 == 1 and (word & ((u64(1) << result) - 1)).count_ones() == rank
-
-  pairs = word -% ((word >> 1) & 0x5555_5555_5555_5555)
-  nibbles = (pairs & 0x3333_3333_3333_3333) + ((pairs >> 2) & 0x3333_3333_3333_3333)
-  bytes = (nibbles + (nibbles >> 4)) & 0x0f0f_0f0f_0f0f_0f0f
-
-  // Each byte of totals counts the set bits in that byte and all those below it. One subtraction
-  // then compares the rank with all eight.
-  totals = bytes *% low_bit_of_each_byte
-  ranks = (u64(rank) * low_bit_of_each_byte) | high_bit_of_each_byte
-  skipped = 8 * ((ranks -% totals) & high_bit_of_each_byte).count_ones()
-  rank_in_byte = rank - Int(((totals <<% 8) >> skipped) & 0xff)
-  skipped + positions_in_byte[8 * Int((word >> skipped) & 0xff) + rank_in_byte]
 }
