@@ -14,7 +14,9 @@
 // a fresh start, which is always step bits, so a read never has to go back far.
 
 import cursor/low_bits
+import ./records { height_in, record_start }
 import ./steps { Shape }
+import ./stream
 
 const tag_bits = 3
 const steps_tag = 7
@@ -23,91 +25,235 @@ const steps_tag = 7
 pub type FreshInterval = Int where 1 <= it <= 255
 
 pub type Chain {
-  shape: Shape,
+  pub readonly shape: Shape,
+  pub readonly headings: Size,
   interval: FreshInterval,
   pub readonly bits: List<u8>,
   fresh_starts: List<Int>,  // These are positions in bits.
 }
+  claim records.has_fresh_starts(@bits, @shape, @interval, @headings, @fresh_starts)
+  claim records.has_heights_in_range(@bits, @shape, @headings)
+
+pub spec fn Chain.height(self, heading: Int, current: Int) -> Int {
+  height_in(@bits, @shape, heading, current)
+}
 
 pub type Writer {
-  shape: Shape,
+  pub readonly shape: Shape,
   interval: FreshInterval,
   output: low_bits.Writer,
   fresh_starts: List<Int> = [],
   previous: List<Size> = [],
   written: Size = 0,
+  pub readonly pushed: ProofOnly<List<List<Size>>> = proof_only([]),
+}
+  claim @pushed.size == @written and (@written == 0 or @previous == @pushed[@written - 1])
+  claim every heights in @pushed { fits(heights, @shape) }
+  claim every bits: List<u8> {
+    if stream.starts_with(bits, @output) {
+      record_start(bits, @shape, @written) == @output.position()
+        and records.has_fresh_starts(bits, @shape, @interval, @written, @fresh_starts)
+        and has_staircases(bits, @shape, @pushed)
+    }
+  }
+
+pub spec fn fits(heights: [Size], shape: Shape) -> Bool {
+  heights.size == shape.currents and every height in heights { height <= shape.winds }
+}
+
+pub spec fn has_staircases(bits: [u8], shape: Shape, staircases: [List<Size>]) -> Bool {
+  every heading, heights in staircases {
+    every current, height in heights { height_in(bits, shape, heading, current) == height }
+  }
 }
 
 pub fn Writer.new(shape: Shape, interval: FreshInterval) -> Writer {
+  claim result.shape == shape and result.pushed.size == 0
+
   Writer { shape, interval, output: low_bits.Writer.new() }
 }
 
 // Adds the next heading's staircase, as a patch if one is allowed here and is shorter.
 pub fn Writer.push(edit self, take heights: List<Size>) {
   require heights.size == @shape.currents
+  proved require fits(heights, @shape)
+  claim @shape == old @shape and @pushed == old @pushed + [old heights]
 
+  spec start = @output.position()
   is_fresh = @written % @interval == 0
   if is_fresh { @fresh_starts.push(8 * @output.out.size + @output.pending) }
   if not is_fresh and plan_patch(@shape, @previous, heights) is some(patch) {
-    @output.put(patch.width, tag_bits)
-    @output.put(patch.count, count_bits(@shape))
-    @output.put(patch.bias, patch.width)
-    for i in 0..patch.count {
-      @output.put(heights[i] - @previous[i] + patch.bias, patch.width)
-    }
+    write_patch(edit @output, @shape, patch, @previous, heights)
   } else {
-    @output.put(steps_tag, tag_bits)
-    steps.write(edit @output, @shape, heights)
+    write_steps(edit @output, @shape, heights)
   }
 
+  prove every bits: List<u8> {
+    if stream.starts_with(bits, @output) {
+      stream.starts_with(bits, old @output)
+        and record_start(bits, @shape, @written + 1) == @output.position()
+        and (not is_fresh or records.tag_at(bits, start) == 7)
+        and every current, height in heights {
+          height_in(bits, @shape, @written, current) == height
+        }
+    }
+  }
+
+  prove every bits: List<u8> {
+    if stream.starts_with(bits, @output) {
+      records.has_fresh_starts(bits, @shape, @interval, @written + 1, @fresh_starts)
+    }
+  } by {
+    fresh_starts_grow(bits, @shape, @interval, @written, old @fresh_starts, @fresh_starts)
+  }
+
+  @pushed = proof_only(@pushed + [heights])
   @previous = heights
   @written += 1
 }
 
+inline fn write_steps(edit output: low_bits.Writer, shape: Shape, heights: [Size]) {
+  proved require heights.size == shape.currents
+  spec start = old output.position()
+  claim every bits: List<u8> {
+    if stream.starts_with(bits, output) {
+      stream.starts_with(bits, old output)
+        and records.tag_at(bits, start) == 7
+        and records.record_end(bits, shape, start) == output.position()
+        and steps.has_heights(bits, start + 3, shape.winds, heights)
+    }
+  }
+
+  stream.put(edit output, steps_tag, tag_bits)
+  steps.write(edit output, shape, heights)
+}
+
+inline fn write_patch(
+  edit output: low_bits.Writer,
+  shape: Shape,
+  patch: Patch,
+  from: [Size],
+  to: [Size],
+) {
+  proved require to.size == shape.currents and leads(patch, from, to)
+  spec start = old output.position()
+  claim every bits: List<u8> {
+    if stream.starts_with(bits, output) {
+      stream.starts_with(bits, old output)
+        and records.record_end(bits, shape, start) == output.position()
+        and every current, height in to {
+          records.next_height(bits, shape, start, current, from[current]) == height
+        }
+    }
+  }
+
+  stream.put(edit output, patch.width, tag_bits)
+  stream.put(edit output, patch.count, count_bits(shape))
+  stream.put(edit output, patch.bias, patch.width)
+  for i in 0..patch.count {
+    invariant output.position() == start + 3 + records.count_width(shape) + (1 + i) * patch.width
+    invariant every bits: List<u8> {
+      if stream.starts_with(bits, output) {
+        stream.starts_with(bits, old output)
+          and is_patch_at(bits, shape, start, patch)
+          and every current in 0..i {
+            records.field_at(bits, shape, start, 1 + current)
+              == to[current] - from[current] + patch.bias
+          }
+      }
+    }
+
+    stream.put(edit output, to[i] - from[i] + patch.bias, patch.width)
+  }
+}
+
 pub fn Writer.finish(take self) -> Chain {
-  Writer { shape, interval, output, fresh_starts, .. } = take self
-  Chain { shape, interval, bits: output.finish(), fresh_starts }
+  claim result.shape == old @shape and result.headings == old @pushed.size
+  claim has_staircases(result.bits, result.shape, old @pushed)
+
+  Writer { shape, interval, output, fresh_starts, written, .. } = take self
+  Chain { shape, headings: written, interval, bits: stream.finish(output), fresh_starts }
 }
 
 data Patch { width: Int, count: Int, bias: Int }
 
+// Whether a patch covers every change between two staircases, and each of its fields fits.
+spec fn leads(patch: Patch, from: [Size], to: [Size]) -> Bool {
+  0 <= patch.width < 7
+    and 0 <= patch.count <= to.size == from.size
+    and 0 <= patch.bias < 1 << patch.width
+    and (every i in 0..patch.count { 0 <= to[i] - from[i] + patch.bias < 1 << patch.width })
+    and every i in patch.count..to.size { to[i] == from[i] }
+}
+
+spec fn is_patch_at(bits: [u8], shape: Shape, at: Int, patch: Patch) -> Bool {
+  patch.width == records.tag_at(bits, at) < 7
+    and patch.count == records.count_at(bits, shape, at)
+    and patch.bias == records.field_at(bits, shape, at, 0)
+}
+
 // Returns the narrowest patch between two staircases, or none if step bits should be used.
 fn plan_patch(shape: Shape, from: [Size], to: [Size]) -> Patch? {
   require from.size == to.size
+  claim if result is some(patch) { leads(patch, from, to) }
 
   var lowest = 0, highest = 0, count = to.size
   while count > 0 and to[count - 1] == from[count - 1] { count -= 1 }
   for i in 0..count {
+    invariant lowest <= 0 <= highest and every j in 0..i { lowest <= to[j] - from[j] <= highest }
+
     lowest = min(lowest, to[i] - from[i])
     highest = max(highest, to[i] - from[i])
   }
 
   patch = Patch { width: u64(highest - lowest).bit_width(), count, bias: -lowest }
+  prove highest - lowest < 1 << patch.width
   is_shorter = move_offset(shape, patch, count) < steps.size_in_bits(shape)
   if patch.width < steps_tag and is_shorter { patch } else { none }
 }
 
-inline fn count_bits(shape: Shape) -> Int { u64(shape.currents).bit_width() }
+inline fn count_bits(shape: Shape) -> Int {
+  claim result == records.count_width(shape)
+
+  u64(shape.currents).bit_width()
+}
 
 // Returns where a current's field is, counting from the end of the tag.
 inline fn move_offset(shape: Shape, patch: Patch, current: Int) -> Int {
   count_bits(shape) + (1 + current) * patch.width
 }
 
-inline fn low_field(word: u64, width: Int) -> Int { Int(word & ((u64(1) << width) - 1)) }
+inline fn low_field(word: u64, width: Int) -> Int {
+  claim result == word & low_bits.low_mask(width)
 
-// Takes the first bits of a record, and returns none if it has step bits.
-inline fn patch_in(head: u64, shape: Shape) -> Patch? {
+  Int(word & ((u64(1) << width) - 1))
+}
+
+// Reads the first fields of the record at `at` with one load, and returns none if it has step bits.
+inline fn patch_at(bits: [u8], at: Int, shape: Shape) -> Patch? {
+  claim if result is some(patch) {
+    is_patch_at(bits, shape, at, patch)
+  } else {
+    records.tag_at(bits, at) == 7
+  }
+
+  head = low_bits.peek_at(bits, at)
+  prove low_bits.word_matches(head, bits, at, 0, 57)
   width = low_field(head, tag_bits)
+  proof low_bits.field_is_number(head, bits, at, 0, 3)
   if width == steps_tag { return none }
+  proof low_bits.field_is_number(head, bits, at, 3, records.count_width(shape))
+  proof low_bits.field_is_number(head, bits, at, 3 + records.count_width(shape), width)
   count = low_field(head >> tag_bits, count_bits(shape))
   Patch { width, count, bias: low_field(head >> (tag_bits + count_bits(shape)), width) }
 }
 
 // Returns how a current's height changes, in the patch whose tag ends at `body`.
 inline fn move_at(bits: [u8], body: Int, shape: Shape, patch: Patch, current: Size) -> Int {
-  low_field(low_bits.peek_at(bits, body + move_offset(shape, patch, current)), patch.width)
-    - patch.bias
+  proved require is_patch_at(bits, shape, body - 3, patch)
+  claim result == records.field_at(bits, shape, body - 3, 1 + current) - patch.bias
+
+  Int(stream.load(bits, body + move_offset(shape, patch, current), patch.width)) - patch.bias
 }
 
 // Checks bits that came from outside, and finds their fresh starts. Returns none unless they hold a
@@ -118,14 +264,32 @@ pub fn Chain.from_bits(
   interval: FreshInterval,
   headings: Size,
 ) -> Chain? {
+  claim if result is some(chain) {
+    chain.bits == bits and chain.shape == shape and chain.headings == headings
+  }
+
   var position = 0, fresh_starts = List<Int>(), heights = List.filled(shape.currents, 0)
   for heading in 0..headings {
+    invariant position == record_start(bits, shape, heading) and heights.size == shape.currents
+    invariant every current, height in heights {
+      height == height_in(bits, shape, heading - 1, current)
+    }
+
+    invariant records.has_fresh_starts(bits, shape, interval, heading, fresh_starts)
+    invariant records.has_heights_in_range(bits, shape, heading)
+
+    spec earlier_starts = fresh_starts
+    spec previous = heights
     is_fresh = heading % interval == 0
     if is_fresh { fresh_starts.push(position) }
     body = position + tag_bits
-    if patch_in(low_bits.peek_at(bits, position), shape) is some(patch) {
+    if patch_at(bits, position, shape) is some(patch) {
       if is_fresh or patch.count > shape.currents { return none }
       for current in 0..patch.count {
+        invariant heights.size == shape.currents and every i, height in heights {
+          height == if i < current { height_in(bits, shape, heading, i) } else { previous[i] }
+        }
+
         heights[current] += move_at(bits, body, shape, patch, current)
       }
 
@@ -135,13 +299,20 @@ pub fn Chain.from_bits(
       if not steps.read_all(bits, body, shape, edit heights) { return none }
       position = body + steps.size_in_bits(shape)
     }
+
+    prove every current, height in heights { height == height_in(bits, shape, heading, current) }
+    proof fresh_starts_grow(bits, shape, interval, heading, earlier_starts, fresh_starts)
   }
 
   if position.ceil_div(8) != bits.size or low_bits.peek_at(bits, position) != 0 { return none }
-  Chain { shape, interval, bits, fresh_starts }
+  Chain { shape, headings, interval, bits, fresh_starts }
 }
 
 fn is_staircase(heights: [Int], shape: Shape) -> Bool {
+  claim if result {
+    every height in heights { 0 <= height <= shape.winds }
+  }
+
   var level: Int = shape.winds
   for height in heights {
     if height > level { return false }
@@ -159,33 +330,96 @@ pub inline fn Chain.each_height(
   current: Size,
   visit: fn(Size, Size),
 ) {
-  require current < @shape.currents
+  require current < @shape.currents, first <= last < @headings
 
   var position = @fresh_starts[first / @interval], height = 0
-  for heading in first - first % @interval..last + 1 {
-    body = position + tag_bits
-    if patch_in(low_bits.peek_at(@bits, position), @shape) is some(patch) {
-      if current < patch.count { height += move_at(@bits, body, @shape, patch, current) }
-      position = body + move_offset(@shape, patch, patch.count)
-    } else {
-      height = steps.height_at(@bits, body, @shape, current)
-      position = body + steps.size_in_bits(@shape)
-    }
+  prove first - first % @interval == first / @interval * @interval
+  for heading in first - first % @interval..first {
+    invariant @is_ready_for(heading, current, position, height)
 
-    if heading >= first { visit(heading, height) }
+    @follow(current, edit position, edit height)
+  }
+
+  for heading in first..last + 1 {
+    invariant @is_ready_for(heading, current, position, height)
+
+    @follow(current, edit position, edit height)
+    prove height == @height(heading, current)
+    visit(heading, height)
+  }
+}
+
+// Whether a walk is at a heading's record, and has the height before it if that's needed.
+spec fn Chain.is_ready_for(self, heading: Int, current: Int, position: Int, height: Int) -> Bool {
+  position == record_start(@bits, @shape, heading)
+    and (records.tag_at(@bits, position) == 7 or height == @height(heading - 1, current))
+}
+
+// Follows one current's height through the record at `position`, and moves on to the next record.
+inline fn Chain.follow(self, current: Size, edit position: Int, edit height: Int) {
+  spec next = records.next_height(@bits, @shape, old position, current, old height)
+  claim position == records.record_end(@bits, @shape, old position)
+  claim if next >= 0 { height == next }
+
+  body = position + tag_bits
+  if patch_at(@bits, position, @shape) is some(patch) {
+    if current < patch.count { height += move_at(@bits, body, @shape, patch, current) }
+    position = body + move_offset(@shape, patch, patch.count)
+  } else {
+    height = steps.height_at(@bits, body, @shape, current)
+    position = body + steps.size_in_bits(@shape)
   }
 }
 
 // Returns the lower of two headings' heights at one current. Neighbors share one walk.
 pub fn Chain.lower_height(self, before: Size, after: Size, current: Size) -> Size {
+  claim result == min(@height(before, current), @height(after, current))
+
+  if before <= after <= before + 1 { return @lowest_height(before, after, current) }
+  min(@lowest_height(before, before, current), @lowest_height(after, after, current))
+}
+
+inline fn Chain.lowest_height(self, first: Size, last: Size, current: Size) -> Size {
+  claim every heading in first..last + 1 { result <= @height(heading, current) }
+  claim any heading in first..last + 1 { result == @height(heading, current) }
+
   var lowest = @shape.winds
-  if before <= after <= before + 1 {
-    @each_height(before, after, current, (_, height) => { lowest = min(lowest, height) })
-  } else {
-    for heading in [before, after] {
-      @each_height(heading, heading, current, (_, height) => { lowest = min(lowest, height) })
+  spec var next: Int = first
+  @each_height(first, last, current, (_, height) => {
+    invariant every heading in first..next { lowest <= @height(heading, current) }
+    invariant if next == first {
+      lowest == @shape.winds
+    } else {
+      any heading in first..next { lowest == @height(heading, current) }
     }
-  }
+
+    lowest = min(lowest, height)
+    spec next += 1
+  })
 
   lowest
+}
+
+proof fn fresh_starts_grow(
+  bits: [u8],
+  shape: Shape,
+  interval: Int,
+  heading: Int,
+  before: [Int],
+  after: [Int],
+) {
+  require interval > 0, heading >= 0
+  require records.has_fresh_starts(bits, shape, interval, heading, before)
+
+  spec start = record_start(bits, shape, heading)
+
+  require if heading % interval == 0 {
+    after == before + [start] and records.tag_at(bits, start) == 7
+  } else {
+    after == before
+  }
+
+  claim records.has_fresh_starts(bits, shape, interval, heading + 1, after)
+
+  prove (heading % interval == 0) == (heading == before.size * interval)
 }

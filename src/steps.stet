@@ -10,7 +10,8 @@ import cursor/low_bits { bit_at }
 import ./select { ones_below, select }
 import ./stream { ones }
 
-pub data Shape { winds: Size, currents: Size }
+// No list of currents is that long. The limit lets a patch's first fields fit in one load.
+pub data Shape { winds: Size, currents: Size } where currents < 1 << 48
 
 // One load gives at least this many bits, wherever in a byte it starts.
 const chunk_bits = 56

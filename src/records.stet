@@ -1,0 +1,86 @@
+// What a chain's bits mean, read a field at a time from the very first record. Only claims use
+// this, and it shares no code with the writer and readers in chain.stet, which has the format.
+
+import cursor/low_bits { number_at }
+import ./steps { Shape }
+
+pub spec fn tag_at(bits: [u8], at: Int) -> Int {
+  claim 0 <= result <= 7
+
+  number_at(bits, at, 3)
+}
+
+pub spec fn count_width(shape: Shape) -> Int {
+  opaque
+
+  claim result == u64(shape.currents).bit_width()
+  claim 0 <= result <= 48 and shape.currents < 1 << result
+
+  u64(shape.currents).bit_width()
+}
+
+pub spec fn count_at(bits: [u8], shape: Shape, at: Int) -> Int {
+  number_at(bits, at + 3, count_width(shape))
+}
+
+// Field 0 of a patch is its bias, and the others are its moves.
+pub spec fn field_at(bits: [u8], shape: Shape, at: Int, field: Int) -> Int {
+  number_at(bits, at + 3 + count_width(shape) + field * tag_at(bits, at), tag_at(bits, at))
+}
+
+pub spec fn record_end(bits: [u8], shape: Shape, at: Int) -> Int {
+  claim result >= at + 3
+
+  if tag_at(bits, at) == 7 { return at + 3 + shape.winds + shape.currents }
+  at + 3 + count_width(shape) + (1 + count_at(bits, shape, at)) * tag_at(bits, at)
+}
+
+pub spec fn record_start(bits: [u8], shape: Shape, heading: Int) -> Int {
+  decreases heading
+  claim result >= 0
+
+  if heading <= 0 {
+    0
+  } else {
+    record_end(bits, shape, record_start(bits, shape, heading - 1))
+  }
+}
+
+// The height that the record at `at` gives a current, if the record before it gave `previous`.
+pub spec fn next_height(bits: [u8], shape: Shape, at: Int, current: Int, previous: Int) -> Int {
+  if tag_at(bits, at) == 7 {
+    return steps.traced_height(bits, at + 3, shape.winds, current)
+  }
+
+  if current >= count_at(bits, shape, at) { return previous }
+  previous + field_at(bits, shape, at, 1 + current) - field_at(bits, shape, at, 0)
+}
+
+pub spec fn height_in(bits: [u8], shape: Shape, heading: Int, current: Int) -> Int {
+  decreases heading + 1
+
+  if heading < 0 { return 0 }
+  previous = height_in(bits, shape, heading - 1, current)
+  next_height(bits, shape, record_start(bits, shape, heading), current, previous)
+}
+
+// Whether `starts` has the position of every fresh start, and each of those is step bits.
+pub spec fn has_fresh_starts(
+  bits: [u8],
+  shape: Shape,
+  interval: Int,
+  headings: Int,
+  starts: [Int],
+) -> Bool {
+  (starts.size - 1) * interval < headings <= starts.size * interval and every i, start in starts {
+    start == record_start(bits, shape, i * interval) and tag_at(bits, start) == 7
+  }
+}
+
+pub spec fn has_heights_in_range(bits: [u8], shape: Shape, headings: Int) -> Bool {
+  every heading in 0..headings {
+    every current in 0..shape.currents {
+      0 <= height_in(bits, shape, heading, current) <= shape.winds
+    }
+  }
+}
