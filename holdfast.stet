@@ -61,9 +61,32 @@ pub type Index {
   fresh_interval: FreshInterval,
   cases: Map<Text, List<Chain>>,
 }
+  claim every _, chains in @cases { format.covers_grid(chains, @grid) }
+
+pub spec fn Index.has_case(self, failure_case: Str) -> Bool { @cases.has(failure_case) }
+
+// Whether the bits of a failure case hold exactly the boundary of this table. `add` makes it so,
+// and each answer is claimed to be right for any such table.
+pub spec fn Index.stores(self, failure_case: Str, results: Table) -> Bool {
+  results.grid == @grid
+    and @cases.get(failure_case) is some(chains)
+    and are_boundary(chains, results)
+}
+
+spec fn are_boundary(chains: [Chain], results: Table) -> Bool {
+  every wave, stored in chains {
+    every heading in 0..results.grid.headings.size {
+      every current in 0..results.grid.currents.size {
+        boundary.is_height(results, heading, current, wave, stored.height(heading, current))
+      }
+    }
+  }
+}
 
 // A longer interval between fresh starts makes the index smaller, and a verdict slower.
 pub fn Index.new(take grid: Grid, fresh_interval: FreshInterval = 16) -> Index {
+  claim identical(result.grid, grid)
+
   Index { grid, fresh_interval, cases: Map() }
 }
 
@@ -72,7 +95,18 @@ pub fn Index.new(take grid: Grid, fresh_interval: FreshInterval = 16) -> Index {
 // have report fail. If this call fails, the index is left as it was.
 pub fn Index.add<E>(edit self, failure_case: Str, results: Table, report: fn(StrayPass) fails E)
     fails BadCase | E {
+  spec is_welcome = not (old self).has_case(failure_case) and results.grid == old @grid
+
+  // A table is refused if its name is taken or it's on another grid, and otherwise only by report.
+  claim if not is_welcome { fails BadCase }
+  claim if E is nothing and is_welcome { succeeds }
   claim if fails { identical(self, old self) }
+
+  // The table's boundary is stored, and the other failure cases are left alone.
+  claim if succeeds { @stores(failure_case, results) }
+  claim identical(@grid, old @grid) and every other: Text {
+    other == failure_case or identical(@cases.get(other), (old @cases).get(other))
+  }
 
   if @cases.has(failure_case) { fail BadCase.duplicate(failure_case) }
   if results.grid != @grid { fail BadCase.other_grid(failure_case) }
@@ -80,14 +114,48 @@ pub fn Index.add<E>(edit self, failure_case: Str, results: Table, report: fn(Str
   shape = Shape { winds: @grid.winds.size, currents: @grid.currents.size }
   var writers = List.filled(@grid.waves.size, chain.Writer.new(shape, @fresh_interval))
   for heading in 0..@grid.headings.size {
+    invariant writers.size == @grid.waves.size
+    invariant every wave, writer in writers { has_written(writer, shape, results, wave, heading) }
+
     staircases = boundary.staircases_at(results, heading)
     boundary.each_stray_pass(results, heading, staircases, report)
-    for wave, stairs in take staircases { writers[wave].push(stairs) }
+    for wave, stairs in take staircases {
+      invariant writers.size == @grid.waves.size and every i, writer in writers {
+        has_written(writer, shape, results, i, if i < wave { heading + 1 } else { heading })
+      }
+
+      writers[wave].push(stairs)
+    }
   }
 
   var chains = List<Chain>()
-  for writer in take writers { chains.push(writer.finish()) }
+  for wave, writer in take writers {
+    invariant chains.size == wave and are_boundary(chains, results)
+    invariant every stored in chains {
+      stored.shape == shape and stored.headings == @grid.headings.size
+    }
+
+    chains.push(writer.finish())
+  }
+
   @cases[failure_case] = chains
+}
+
+// Whether a writer has been given one wave height's staircases, for the first `headings` headings.
+spec fn has_written(
+  writer: chain.Writer,
+  shape: Shape,
+  results: Table,
+  wave: Int,
+  headings: Int,
+) -> Bool {
+  writer.shape == shape
+    and writer.pushed.size == headings
+    and every heading, stairs in writer.pushed {
+      every current, height in stairs {
+        boundary.is_height(results, heading, current, wave, height)
+      }
+    }
 }
 
 pub fn Index.to_bytes(self) -> List<u8> { format.encode(@grid, @fresh_interval, @cases) }

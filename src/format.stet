@@ -35,6 +35,16 @@ Unreadable is Shown {
 
 pub type Cases = Map<Text, List<Chain>>
 
+// Whether there's a chain for each wave height, with a staircase of the right shape at each
+// heading.
+pub spec fn covers_grid(chains: [Chain], grid: Grid) -> Bool {
+  chains.size == grid.waves.size and every chain in chains {
+    chain.headings == grid.headings.size
+      and chain.shape.winds == grid.winds.size
+      and chain.shape.currents == grid.currents.size
+  }
+}
+
 pub fn encode(grid: Grid, interval: FreshInterval, cases: Cases) -> List<u8> {
   var output = copy magic.bytes
   output.extend([version, u8(interval)])
@@ -59,6 +69,10 @@ fn put_axis(edit output: List<u8>, values: [F64]) {
 }
 
 pub fn decode(input: [u8]) -> (Grid, FreshInterval, Cases) fails Unreadable {
+  claim if succeeds {
+    every _, chains in result.2 { covers_grid(chains, result.0) }
+  }
+
   if not input.starts_with(magic) { fail :not_an_index }
   start = magic.size + 1
   end = input.size - checksum_size
@@ -70,6 +84,10 @@ pub fn decode(input: [u8]) -> (Grid, FreshInterval, Cases) fails Unreadable {
 }
 
 fn read_contents(contents: [u8]) -> (Grid, FreshInterval, Cases) {
+  claim if succeeds {
+    every _, chains in result.2 { covers_grid(chains, result.0) }
+  }
+
   var reader = cursor.new(contents)
   interval = FreshInterval.of(reader.u8()) else fail Unreadable.malformed
   headings = read_axis(edit reader)
@@ -81,6 +99,8 @@ fn read_contents(contents: [u8]) -> (Grid, FreshInterval, Cases) {
   shape = Shape { winds: winds.size, currents: currents.size }
   var cases = Cases()
   for _ in 0..reader.varint_size() {
+    invariant every _, chains in cases { covers_grid(chains, grid) }
+
     name = reader.length_prefixed().utf8() else fail Unreadable.malformed
     if cases.has(name) { fail Unreadable.malformed }
     cases[name] = waves.map(_ => {

@@ -29,6 +29,7 @@ pub type Grid {
   pub readonly waves: List<F64>,
 }
   claim is_axis(@headings) and is_axis(@winds) and is_axis(@currents) and is_axis(@waves)
+  claim every heading in @headings { heading < 360.0 }
 
 pub Grid is Equal
 
@@ -41,6 +42,13 @@ pub spec fn is_axis(values: [F64]) -> Bool {
 // Each axis lists its values in rising order, at any spacing. Headings are in degrees.
 pub fn Grid.new(headings: [F64], winds: [F64], currents: [F64], waves: [F64]) -> Grid
     fails BadGrid {
+  claim if succeeds {
+    identical(result.headings[..], headings)
+      and identical(result.winds[..], winds)
+      and identical(result.currents[..], currents)
+      and identical(result.waves[..], waves)
+  }
+
   check_axis(:heading, headings)
   if headings.any(heading => heading >= 360.0) { fail :out_of_range(:heading) }
   check_axis(:wind, winds)
