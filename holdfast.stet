@@ -7,6 +7,7 @@ import ./src/boundary
 import ./src/chain { Chain }
 import ./src/format
 import ./src/grid as grids
+import ./src/rules { allows }
 import ./src/steps { Shape }
 import ./src/tables
 
@@ -173,16 +174,81 @@ pub fn Index.failure_cases(self) -> List<Text> { @cases.keys() }
 // rounded up, and a heading between two of the grid's gets the worse of their answers.
 pub fn Index.verdict(self, failure_case: Str, heading: F64, weather: Weather) -> Verdict
     fails UnknownCase | BadReading {
+  claim succeeds == (@has_case(failure_case) and heading.is_finite() and grids.is_readable(weather))
+  claim if succeeds {
+    (result is :not_simulated)
+      == (@grid.is_exceeded_by(weather) or grids.headings_around(@grid, heading) is none)
+  }
+
+  // The ship holds just where the table allows it at the headings on both sides.
+  claim every results: Table {
+    if succeeds
+        and @stores(failure_case, results)
+        and grids.headings_around(@grid, heading) is some((from, to)) {
+      if result is :holds(shown) {
+        holds_with(results, from, to, weather, shown)
+      } else {
+        not both_allow(results, from, to, weather, weather.wind)
+      }
+    }
+  }
+
   chains = @cases.get(failure_case) else fail UnknownCase { name: failure_case }
   around = grids.headings_around(@grid, heading)
   levels = grids.round_weather(@grid, weather) else return :not_simulated
   (before, after) = around else return :not_simulated
 
   height = chains[levels.wave].lower_height(before, after, levels.current)
+  proof grids.axis_rises(@grid.winds)
+  prove every results: Table {
+    if @stores(failure_case, results) { is_limited_by(results, before, after, weather, height) }
+  } by {
+    rules.height_decides(
+      results,
+      before,
+      weather,
+      levels,
+      chains[levels.wave].height(before, levels.current),
+    )
+    rules.height_decides(
+      results,
+      after,
+      weather,
+      levels,
+      chains[levels.wave].height(after, levels.current),
+    )
+  }
+
   if levels.wind < height {
     :holds(margin(@grid.winds, height, weather.wind))
   } else {
     :loses_position
+  }
+}
+
+// Whether the table allows a wind at two headings, in the current and waves of this weather.
+spec fn both_allow(results: Table, from: Int, to: Int, weather: Weather, wind: F64) -> Bool {
+  allows(results, from, wind, weather.current, weather.wave)
+    and allows(results, to, wind, weather.current, weather.wave)
+}
+
+// Whether the table allows this weather, and the margin is right for it. Each wind up to the limit
+// is allowed, and none above it. The extra wind is all that's left, short of rounding past it.
+spec fn holds_with(results: Table, from: Int, to: Int, weather: Weather, shown: Margin) -> Bool {
+  (wind, limit, winds) = (weather.wind, shown.wind_limit, results.grid.winds)
+  wind <= limit
+    and (every other: F64 {
+      both_allow(results, from, to, weather, other) == (other <= limit)
+    })
+    and shown.is_top_of_grid == (limit == winds[winds.size - 1])
+    and wind + shown.extra_wind <= limit
+    and if wind + (limit - wind) <= limit { identical(shown.extra_wind, limit - wind) }
+}
+
+spec fn is_limited_by(results: Table, from: Int, to: Int, weather: Weather, height: Int) -> Bool {
+  0 <= height <= results.grid.winds.size and every wind: F64 {
+    both_allow(results, from, to, weather, wind)
+      == (height > 0 and wind <= results.grid.winds[height - 1])
   }
 }
 

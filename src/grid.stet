@@ -39,6 +39,13 @@ pub spec fn is_axis(values: [F64]) -> Bool {
     and every i in 1..values.size { values[i - 1] < values[i] }
 }
 
+pub proof fn axis_rises(values: [F64]) {
+  require is_axis(values)
+  claim every j in 0..values.size {
+    every i in 0..j { values[i] < values[j] }
+  }
+}
+
 // Each axis lists its values in rising order, at any spacing. Headings are in degrees.
 pub fn Grid.new(headings: [F64], winds: [F64], currents: [F64], waves: [F64]) -> Grid
     fails BadGrid {
@@ -102,24 +109,31 @@ BadReading is Shown {
   }
 }
 
+pub spec fn is_readable(weather: Weather) -> Bool {
+  every value in [weather.wind, weather.current, weather.wave] {
+    value.is_finite() and value >= 0.0
+  }
+}
+
+pub spec fn Grid.is_exceeded_by(self, weather: Weather) -> Bool {
+  is_beyond(@winds, weather.wind)
+    or is_beyond(@currents, weather.current)
+    or is_beyond(@waves, weather.wave)
+}
+
 // Weather as a position on each of its axes.
 pub data Levels { wind: Size, current: Size, wave: Size }
 
 // Returns the mildest simulated weather that's at least as harsh in every way, if there is any.
 pub fn round_weather(grid: Grid, weather: Weather) -> Levels? fails BadReading {
-  claim succeeds == every value in [weather.wind, weather.current, weather.wave] {
-    value.is_finite() and value >= 0.0
-  }
-
+  claim succeeds == is_readable(weather)
   claim if succeeds {
     if result is some(levels) {
       is_rounded_up(grid.winds, weather.wind, levels.wind)
         and is_rounded_up(grid.currents, weather.current, levels.current)
         and is_rounded_up(grid.waves, weather.wave, levels.wave)
     } else {
-      is_beyond(grid.winds, weather.wind)
-        or is_beyond(grid.currents, weather.current)
-        or is_beyond(grid.waves, weather.wave)
+      grid.is_exceeded_by(weather)
     }
   }
 
@@ -145,7 +159,7 @@ fn round_up(values: [F64], reading: F64) -> Size? {
   if level < values.size { level } else { none }
 }
 
-spec fn is_rounded_up(values: [F64], reading: F64, level: Int) -> Bool {
+pub spec fn is_rounded_up(values: [F64], reading: F64, level: Int) -> Bool {
   0 <= level < values.size and reading <= values[level] and is_beyond(values[..level], reading)
 }
 
