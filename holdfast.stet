@@ -256,18 +256,115 @@ spec fn is_limited_by(results: Table, from: Int, to: Int, weather: Weather, heig
 // first, and equal margins in order of heading. It returns none if the weather is beyond the grid.
 pub fn Index.best_headings(self, failure_case: Str, weather: Weather) -> List<Choice>?
     fails UnknownCase | BadReading {
+  claim succeeds == (@has_case(failure_case) and grids.is_readable(weather))
+  claim if succeeds { (result is none) == @grid.is_exceeded_by(weather) }
+  claim if succeeds and result is some(choices) { is_best_first(choices) }
+  claim every results: Table {
+    if succeeds and result is some(choices) and @stores(failure_case, results) {
+      are_all_that_hold(choices, results, weather)
+    }
+  }
+
   chains = @cases.get(failure_case) else fail UnknownCase { name: failure_case }
   levels = try grids.round_weather(@grid, weather)
 
-  var holding = List<(Size, Size)>()
-  chains[levels.wave].each_height(0, @grid.headings.size - 1, levels.current, (heading, height) => {
-    if levels.wind < height { holding.push((heading, height)) }
-  })
-
-  holding.sort_by_int(((_, height)) => @grid.winds.size - height)
-  holding.map(((heading, height)) => {
+  ranked = ranked_heights(chains[levels.wave], levels)
+  choices = ranked.map(((heading, height)) => {
     Choice { heading: @grid.headings[heading], margin: margin(@grid.winds, height, weather.wind) }
   })
+
+  proof grids.axis_rises(@grid.winds)
+  proof grids.axis_rises(@grid.headings)
+  prove every results: Table {
+    if @stores(failure_case, results) { are_all_that_hold(choices, results, weather) }
+  } by {
+    prove every heading in 0..@grid.headings.size {
+      is_limited_by(
+        results,
+        heading,
+        heading,
+        weather,
+        chains[levels.wave].height(heading, levels.current),
+      )
+    } by {
+      rules.height_decides(
+        results,
+        heading,
+        weather,
+        levels,
+        chains[levels.wave].height(heading, levels.current),
+      )
+    }
+
+    prove every i, choice in choices {
+      holds_with(results, ranked[i].0, ranked[i].0, weather, choice.margin)
+    }
+  }
+
+  choices
+}
+
+// Whether each choice holds with its margin, and no heading that holds is left out.
+spec fn are_all_that_hold(choices: [Choice], results: Table, weather: Weather) -> Bool {
+  (every choice in choices {
+    any at, heading in results.grid.headings {
+      choice.heading == heading and holds_with(results, at, at, weather, choice.margin)
+    }
+  })
+    and every at, heading in results.grid.headings {
+      if allows(results, at, weather.wind, weather.current, weather.wave) {
+        any choice in choices { choice.heading == heading }
+      }
+    }
+}
+
+spec fn is_best_first(choices: [Choice]) -> Bool {
+  every j, later in choices {
+    every earlier in choices[..j] {
+      earlier.margin.wind_limit > later.margin.wind_limit
+        or (earlier.margin.wind_limit == later.margin.wind_limit
+          and earlier.heading < later.heading)
+    }
+  }
+}
+
+// Returns each heading whose staircase is above the wind's level, with its height, highest first.
+inline fn ranked_heights(stored: Chain, levels: grids.Levels) -> List<(Size, Size)> {
+  claim are_above(result, stored, levels, stored.headings)
+  claim every j in 0..result.size {
+    every i in 0..j {
+      result[i].1 > result[j].1 or (result[i].1 == result[j].1 and result[i].0 < result[j].0)
+    }
+  }
+
+  var holding = List<(Size, Size)>()
+  spec var next = 0
+  stored.each_height(0, stored.headings - 1, levels.current, (heading, height) => {
+    invariant are_above(holding, stored, levels, next)
+    invariant every j in 0..holding.size {
+      every i in 0..j { holding[i].0 < holding[j].0 }
+    }
+
+    prove heading == next and height == stored.height(heading, levels.current)
+    if levels.wind < height { holding.push((heading, height)) }
+    spec next += 1
+  })
+
+  holding.sort_by_int(((_, height)) => stored.shape.winds - height)
+  holding
+}
+
+// Whether these are just the headings before `end` that are above the wind's level, with their
+// heights.
+spec fn are_above(found: [(Size, Size)], stored: Chain, levels: grids.Levels, end: Int) -> Bool {
+  (every item in found {
+    item.0 < end and levels.wind < item.1 == stored.height(item.0, levels.current)
+  })
+    and every heading in 0..end {
+      if levels.wind < stored.height(heading, levels.current) {
+        found.any(item => item.0 == heading)
+      }
+    }
 }
 
 // Returns the margin for a wind that's within the lowest `height` wind levels.
