@@ -103,6 +103,15 @@ pub fn Index.add<E>(edit self, failure_case: Str, results: Table, report: fn(Str
   claim if E is nothing and is_welcome { succeeds }
   claim if fails { identical(self, old self) }
 
+  // Each stray pass is reported once, with a failure that contradicts it, and nothing else is.
+  claim before boundary.tell(stray, _) {
+    boundary.is_explained(results, stray) and not boundary.was_told(stray.cell)
+  }
+
+  claim if succeeds {
+    every cell: Cell { boundary.was_told(cell) == boundary.is_stray(results, cell) }
+  }
+
   // The table's boundary is stored, and the other failure cases are left alone.
   claim if succeeds { @stores(failure_case, results) }
   claim identical(@grid, old @grid) and every other: Text {
@@ -115,6 +124,10 @@ pub fn Index.add<E>(edit self, failure_case: Str, results: Table, report: fn(Str
   shape = Shape { winds: @grid.winds.size, currents: @grid.currents.size }
   var writers = List.filled(@grid.waves.size, chain.Writer.new(shape, @fresh_interval))
   for heading in 0..@grid.headings.size {
+    invariant every cell: Cell {
+      boundary.was_told(cell) == (cell.heading < heading and boundary.is_stray(results, cell))
+    }
+
     invariant writers.size == @grid.waves.size
     invariant every wave, writer in writers { has_written(writer, shape, results, wave, heading) }
 

@@ -12,11 +12,7 @@ pub data StrayPass { cell: Cell, milder_failure: Cell }
 
 // Returns a heading's staircase for each wave height.
 pub fn staircases_at(results: Table, heading: Size) -> List<Staircase> {
-  claim result.size == results.grid.waves.size
-  claim every wave, stairs in result {
-    stairs.size == results.grid.currents.size
-      and every current, height in stairs { is_height(results, heading, current, wave, height) }
-  }
+  claim is_boundary(results, heading, result)
 
   var first_failures = List<List<Size>>()
   for wave in 0..results.grid.waves.size {
@@ -57,6 +53,13 @@ pub spec fn is_height(results: Table, heading: Int, current: Int, wave: Int, hei
     and counts_as_pass(results, heading, height - 1, current, wave)
     and (height == results.grid.winds.size
       or not counts_as_pass(results, heading, height, current, wave))
+}
+
+spec fn is_boundary(results: Table, heading: Int, staircases: [Staircase]) -> Bool {
+  staircases.size == results.grid.waves.size and every wave, stairs in staircases {
+    stairs.size == results.grid.currents.size
+      and every current, height in stairs { is_height(results, heading, current, wave, height) }
+  }
 }
 
 spec fn is_first_failure(results: Table, heading: Int, current: Int, wave: Int, wind: Int) -> Bool {
@@ -136,26 +139,99 @@ pub fn each_stray_pass<E>(
   staircases: [Staircase],
   report: fn(StrayPass) fails E,
 ) fails E {
-  winds = results.grid.winds.size
-  for wave, stairs in staircases {
-    for current, height in stairs {
-      if height == winds { continue }
-      edge = Cell { heading, wind: height, current, wave }
-      first = find_wind(results, edge, passes: true)
-      if first == winds { continue }
+  proved require heading < results.grid.headings.size and is_boundary(results, heading, staircases)
+  claim before tell(stray, _) {
+    stray.cell.heading == heading and is_explained(results, stray)
+  }
 
-      milder_failure = failure_behind(results, staircases, edge)
-      for wind in first..winds {
-        cell = Cell { ..edge, wind }
-        if results.passes(cell) { report(StrayPass { cell, milder_failure }) }
-      }
+  claim if succeeds { has_told_each(results, heading, results.grid.waves.size, 0) }
+
+  for wave, stairs in staircases {
+    invariant has_told_each(results, heading, wave, 0)
+
+    for current, height in stairs {
+      invariant has_told_each(results, heading, wave, current)
+
+      each_above(results, staircases, Cell { heading, wind: height, current, wave }, report)
     }
   }
+}
+
+spec fn has_told_each(results: Table, heading: Int, wave: Int, current: Int) -> Bool {
+  every cell: Cell {
+    was_told(cell)
+      == (is_stray(results, cell)
+        and cell.heading == heading
+        and (cell.wave < wave or (cell.wave == wave and cell.current < current)))
+  }
+}
+
+// Reports the passes in one row of winds, from the cell just above its staircase upward.
+inline fn each_above<E>(
+  results: Table,
+  staircases: [Staircase],
+  edge: Cell,
+  report: fn(StrayPass) fails E,
+) fails E {
+  claim if succeeds {
+    every cell: Cell {
+      was_told(cell) == passes_between(results, cell, edge, results.grid.winds.size)
+    }
+  }
+
+  winds = results.grid.winds.size
+  if edge.wind == winds { return }
+  first = find_wind(results, edge, passes: true)
+  if first == winds { return }
+
+  milder_failure = failure_behind(results, staircases, edge)
+  for wind in first..winds {
+    invariant every other: Cell {
+      was_told(other) == passes_between(results, other, edge, wind)
+    }
+
+    cell = Cell { ..edge, wind }
+    if results.passes(cell) { tell(StrayPass { cell, milder_failure }, report) }
+  }
+}
+
+spec fn passes_between(results: Table, cell: Cell, edge: Cell, end: Int) -> Bool {
+  cell == Cell { ..edge, wind: cell.wind }
+    and edge.wind <= cell.wind < end
+    and results.has_pass(cell.heading, cell.wind, cell.current, cell.wave)
+}
+
+// Every report goes through here, so that claims can name the calls.
+pub inline fn tell<E>(stray: StrayPass, report: fn(StrayPass) fails E) fails E { report(stray) }
+
+pub spec fn was_told(cell: Cell) -> Bool {
+  any tell(stray, _) returned _ { stray.cell == cell }
+}
+
+pub spec fn is_stray(results: Table, cell: Cell) -> Bool {
+  results.grid.has(cell)
+    and results.has_pass(cell.heading, cell.wind, cell.current, cell.wave)
+    and not counts_as_pass(results, cell.heading, cell.wind, cell.current, cell.wave)
+}
+
+// Whether a report names a pass, and a run that failed at the same heading in milder weather.
+pub spec fn is_explained(results: Table, stray: StrayPass) -> Bool {
+  (cell, failure) = (stray.cell, stray.milder_failure)
+  is_stray(results, cell)
+    and not results.has_pass(failure.heading, failure.wind, failure.current, failure.wave)
+    and failure.heading == cell.heading
+    and failure.wind <= cell.wind
+    and failure.current <= cell.current
+    and failure.wave <= cell.wave
 }
 
 // Follows the boundary toward milder weather, from a cell just above it to the failure that put it
 // there. If such a cell passed, then its height came from one of its two milder neighbors.
 fn failure_behind(results: Table, staircases: [Staircase], edge: Cell) -> Cell {
+  claim not results.has_pass(result.heading, result.wind, result.current, result.wave)
+  claim result.heading == edge.heading and result.wind == edge.wind
+  claim result.current <= edge.current and result.wave <= edge.wave
+
   var cell = edge
   while results.passes(cell) {
     decreases cell.current + cell.wave
