@@ -13,6 +13,9 @@ pub data StrayPass { cell: Cell, milder_failure: Cell }
 // Returns a heading's staircase for each wave height.
 pub fn staircases_at(results: Table, heading: Size) -> List<Staircase> {
   claim is_boundary(results, heading, result)
+  claim every stairs in result {
+    every i in 1..stairs.size { stairs[i] <= stairs[i - 1] }
+  }
 
   var first_failures = List<List<Size>>()
   for wave in 0..results.grid.waves.size {

@@ -27,12 +27,12 @@ pub type FreshInterval = Int where 1 <= it <= 255
 pub type Chain {
   pub readonly shape: Shape,
   pub readonly headings: Size,
-  interval: FreshInterval,
+  pub readonly interval: FreshInterval,
   pub readonly bits: List<u8>,
   fresh_starts: List<Int>,  // These are positions in bits.
 }
   claim records.has_fresh_starts(@bits, @shape, @interval, @headings, @fresh_starts)
-  claim records.has_heights_in_range(@bits, @shape, @headings)
+  claim records.is_chain(@bits, @shape, @interval, @headings)
 
 pub spec fn Chain.height(self, heading: Int, current: Int) -> Int {
   height_in(@bits, @shape, heading, current)
@@ -40,7 +40,7 @@ pub spec fn Chain.height(self, heading: Int, current: Int) -> Int {
 
 pub type Writer {
   pub readonly shape: Shape,
-  interval: FreshInterval,
+  pub readonly interval: FreshInterval,
   output: low_bits.Writer,
   fresh_starts: List<Int> = [],
   previous: List<Size> = [],
@@ -53,12 +53,18 @@ pub type Writer {
     if stream.starts_with(bits, @output) {
       record_start(bits, @shape, @written) == @output.position()
         and records.has_fresh_starts(bits, @shape, @interval, @written, @fresh_starts)
+        and records.has_valid_records(bits, @shape, @interval, @written)
         and has_staircases(bits, @shape, @pushed)
     }
   }
 
 pub spec fn fits(heights: [Size], shape: Shape) -> Bool {
-  heights.size == shape.currents and every height in heights { height <= shape.winds }
+  heights.size == shape.currents and is_falling(heights, shape.winds)
+}
+
+spec fn is_falling(heights: [Int], winds: Int) -> Bool {
+  (every height in heights { 0 <= height <= winds })
+    and every i in 1..heights.size { heights[i] <= heights[i - 1] }
 }
 
 pub spec fn has_staircases(bits: [u8], shape: Shape, staircases: [List<Size>]) -> Bool {
@@ -68,7 +74,7 @@ pub spec fn has_staircases(bits: [u8], shape: Shape, staircases: [List<Size>]) -
 }
 
 pub fn Writer.new(shape: Shape, interval: FreshInterval) -> Writer {
-  claim result.shape == shape and result.pushed.size == 0
+  claim result.shape == shape and result.interval == interval and result.pushed.size == 0
 
   Writer { shape, interval, output: low_bits.Writer.new() }
 }
@@ -77,7 +83,8 @@ pub fn Writer.new(shape: Shape, interval: FreshInterval) -> Writer {
 pub fn Writer.push(edit self, take heights: List<Size>) {
   require heights.size == @shape.currents
   proved require fits(heights, @shape)
-  claim @shape == old @shape and @pushed == old @pushed + [old heights]
+  claim @shape == old @shape and @interval == old @interval
+  claim @pushed == old @pushed + [old heights]
 
   spec start = @output.position()
   is_fresh = @written % @interval == 0
@@ -92,7 +99,7 @@ pub fn Writer.push(edit self, take heights: List<Size>) {
     if stream.starts_with(bits, @output) {
       stream.starts_with(bits, old @output)
         and record_start(bits, @shape, @written + 1) == @output.position()
-        and (not is_fresh or records.tag_at(bits, start) == 7)
+        and records.is_valid_record(bits, @shape, @interval, @written)
         and every current, height in heights {
           height_in(bits, @shape, @written, current) == height
         }
@@ -121,6 +128,7 @@ inline fn write_steps(edit output: low_bits.Writer, shape: Shape, heights: [Size
         and records.tag_at(bits, start) == 7
         and records.record_end(bits, shape, start) == output.position()
         and steps.has_heights(bits, start + 3, shape.winds, heights)
+        and stream.ones(bits, start + 3, output.position()) == shape.currents
     }
   }
 
@@ -140,6 +148,7 @@ inline fn write_patch(
   claim every bits: List<u8> {
     if stream.starts_with(bits, output) {
       stream.starts_with(bits, old output)
+        and is_patch_at(bits, shape, start, patch)
         and records.record_end(bits, shape, start) == output.position()
         and every current, height in to {
           records.next_height(bits, shape, start, current, from[current]) == height
@@ -168,7 +177,8 @@ inline fn write_patch(
 }
 
 pub fn Writer.finish(take self) -> Chain {
-  claim result.shape == old @shape and result.headings == old @pushed.size
+  claim result.shape == old @shape and result.interval == old @interval
+  claim result.headings == old @pushed.size
   claim has_staircases(result.bits, result.shape, old @pushed)
 
   Writer { shape, interval, output, fresh_starts, written, .. } = take self
@@ -264,8 +274,12 @@ pub fn Chain.from_bits(
   interval: FreshInterval,
   headings: Size,
 ) -> Chain? {
+  claim (result is not none) == records.is_chain(bits, shape, interval, headings)
   claim if result is some(chain) {
-    chain.bits == bits and chain.shape == shape and chain.headings == headings
+    chain.bits == bits
+      and chain.shape == shape
+      and chain.interval == interval
+      and chain.headings == headings
   }
 
   var position = 0, fresh_starts = List<Int>(), heights = List.filled(shape.currents, 0)
@@ -276,10 +290,14 @@ pub fn Chain.from_bits(
     }
 
     invariant records.has_fresh_starts(bits, shape, interval, heading, fresh_starts)
-    invariant records.has_heights_in_range(bits, shape, heading)
+    invariant records.has_valid_records(bits, shape, interval, heading)
 
     spec earlier_starts = fresh_starts
     spec previous = heights
+    prove if records.is_chain(bits, shape, interval, headings) {
+      records.is_valid_record(bits, shape, interval, heading)
+    }
+
     is_fresh = heading % interval == 0
     if is_fresh { fresh_starts.push(position) }
     body = position + tag_bits
@@ -301,20 +319,24 @@ pub fn Chain.from_bits(
     }
 
     prove every current, height in heights { height == height_in(bits, shape, heading, current) }
+    prove records.is_valid_record(bits, shape, interval, heading)
     proof fresh_starts_grow(bits, shape, interval, heading, earlier_starts, fresh_starts)
   }
 
-  if position.ceil_div(8) != bits.size or low_bits.peek_at(bits, position) != 0 { return none }
+  if not stream.is_end(bits, position) { return none }
   Chain { shape, headings, interval, bits, fresh_starts }
 }
 
 fn is_staircase(heights: [Int], shape: Shape) -> Bool {
-  claim if result {
-    every height in heights { 0 <= height <= shape.winds }
-  }
+  claim result == is_falling(heights, shape.winds)
 
   var level: Int = shape.winds
-  for height in heights {
+  for at, height in heights {
+    invariant level == if at == 0 { shape.winds } else { heights[at - 1] }
+    invariant level <= shape.winds
+      and every earlier in heights[..at] { level <= earlier <= shape.winds }
+    invariant every i in 1..at { heights[i] <= heights[i - 1] }
+
     if height > level { return false }
     level = height
   }
@@ -334,6 +356,8 @@ pub inline fn Chain.each_height(
 
   var position = @fresh_starts[first / @interval], height = 0
   prove first - first % @interval == first / @interval * @interval
+  prove (first - first % @interval) % @interval == 0
+  prove records.is_valid_record(@bits, @shape, @interval, first - first % @interval)
   for heading in first - first % @interval..first {
     invariant @is_ready_for(heading, current, position, height)
 
@@ -413,11 +437,7 @@ proof fn fresh_starts_grow(
 
   spec start = record_start(bits, shape, heading)
 
-  require if heading % interval == 0 {
-    after == before + [start] and records.tag_at(bits, start) == 7
-  } else {
-    after == before
-  }
+  require if heading % interval == 0 { after == before + [start] } else { after == before }
 
   claim records.has_fresh_starts(bits, shape, interval, heading + 1, after)
 

@@ -3,6 +3,7 @@
 
 import cursor/low_bits { number_at }
 import ./steps { Shape }
+import ./stream
 
 pub spec fn tag_at(bits: [u8], at: Int) -> Int {
   claim 0 <= result <= 7
@@ -64,7 +65,7 @@ pub spec fn height_in(bits: [u8], shape: Shape, heading: Int, current: Int) -> I
   next_height(bits, shape, record_start(bits, shape, heading), current, previous)
 }
 
-// Whether `starts` has the position of every fresh start, and each of those is step bits.
+// Whether `starts` has the position of every fresh start.
 pub spec fn has_fresh_starts(
   bits: [u8],
   shape: Shape,
@@ -72,15 +73,30 @@ pub spec fn has_fresh_starts(
   headings: Int,
   starts: [Int],
 ) -> Bool {
-  (starts.size - 1) * interval < headings <= starts.size * interval and every i, start in starts {
-    start == record_start(bits, shape, i * interval) and tag_at(bits, start) == 7
+  (starts.size - 1) * interval < headings <= starts.size * interval
+    and every i, start in starts { start == record_start(bits, shape, i * interval) }
+}
+
+// Whether a heading's record is well formed, and leaves a staircase that's within the grid.
+pub spec fn is_valid_record(bits: [u8], shape: Shape, interval: Int, heading: Int) -> Bool {
+  at = record_start(bits, shape, heading)
+  is_well_formed = if tag_at(bits, at) == 7 {
+    stream.ones(bits, at + 3, record_end(bits, shape, at)) == shape.currents
+  } else {
+    interval > 0 and heading % interval != 0 and count_at(bits, shape, at) <= shape.currents
+  }
+
+  is_well_formed and every current in 0..shape.currents {
+    ceiling = if current == 0 { shape.winds } else { height_in(bits, shape, heading, current - 1) }
+    0 <= height_in(bits, shape, heading, current) <= min(ceiling, shape.winds)
   }
 }
 
-pub spec fn has_heights_in_range(bits: [u8], shape: Shape, headings: Int) -> Bool {
-  every heading in 0..headings {
-    every current in 0..shape.currents {
-      0 <= height_in(bits, shape, heading, current) <= shape.winds
-    }
-  }
+pub spec fn has_valid_records(bits: [u8], shape: Shape, interval: Int, headings: Int) -> Bool {
+  every heading in 0..headings { is_valid_record(bits, shape, interval, heading) }
+}
+
+pub spec fn is_chain(bits: [u8], shape: Shape, interval: Int, headings: Int) -> Bool {
+  has_valid_records(bits, shape, interval, headings)
+    and stream.ends_at(bits, record_start(bits, shape, headings))
 }

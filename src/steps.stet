@@ -41,7 +41,9 @@ pub fn write(edit writer: low_bits.Writer, shape: Shape, heights: [Size]) {
   claim writer.position() == start + shape.winds + heights.size
   claim every bits: List<u8> {
     if stream.starts_with(bits, writer) {
-      stream.starts_with(bits, old writer) and has_heights(bits, start, shape.winds, heights)
+      stream.starts_with(bits, old writer)
+        and has_heights(bits, start, shape.winds, heights)
+        and ones(bits, start, writer.position()) == heights.size
     }
   }
 
@@ -74,7 +76,13 @@ pub fn write(edit writer: low_bits.Writer, shape: Shape, heights: [Size]) {
     level = height
   }
 
+  spec last = writer.position()
   write_zeros(edit writer, level)
+  prove every bits: List<u8> {
+    if stream.starts_with(bits, writer) { ones(bits, start, last + level) == heights.size }
+  } by {
+    stream.ones_add_up(bits, start, last, last + level)
+  }
 }
 
 inline fn write_zeros(edit writer: low_bits.Writer, count: Size) {
@@ -112,6 +120,9 @@ pub fn read_all(bits: [u8], start: Int, shape: Shape, edit heights: [Int]) -> Bo
   spec end = start + shape.winds + shape.currents
   claim result == (ones(bits, start, end) == shape.currents)
   claim if result { has_heights(bits, start, shape.winds, heights) }
+  claim if result {
+    every i in 1..heights.size { heights[i] <= heights[i - 1] }
+  }
 
   var current = 0
   for offset in 0..size_in_bits(shape) by chunk_bits {
@@ -141,6 +152,12 @@ pub fn read_all(bits: [u8], start: Int, shape: Shape, edit heights: [Int]) -> Bo
     }
 
     proof chunk_has_ones(whole, bits, start, start + offset, width)
+  }
+
+  prove every i in 1..shape.currents {
+    traced_height(bits, start, shape.winds, i) <= traced_height(bits, start, shape.winds, i - 1)
+  } by {
+    outline_falls(bits, start, shape.winds, i)
   }
 
   current == heights.size

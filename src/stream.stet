@@ -35,10 +35,28 @@ pub inline fn put(edit writer: Writer, value: Int, width: Int) {
 }
 
 pub fn finish(take writer: Writer) -> List<u8> {
-  claim starts_with(result, old writer)
+  claim starts_with(result, old writer) and ends_at(result, old writer.position())
 
   writer.align()
   writer.finish()
+}
+
+// Whether a position is followed only by the zeros that fill the last byte.
+pub spec fn ends_at(bits: [u8], end: Int) -> Bool {
+  bits.size == end.ceil_div(8) and every at in end..8 * bits.size { bit_at(bits, at) == 0 }
+}
+
+pub inline fn is_end(bits: [u8], position: Int) -> Bool {
+  claim result == ends_at(bits, position)
+
+  if position.ceil_div(8) != bits.size { return false }
+  padding = load(bits, position, 7)
+  prove (padding == 0) == every i in 0..7 { not has_bit(padding, i) }
+  prove every at in position..position + 7 {
+    bit_at(bits, at) == Int(has_bit(padding, at - position))
+  }
+
+  padding == 0
 }
 
 // How many bits are set, from one position up to another.

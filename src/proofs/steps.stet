@@ -40,3 +40,8 @@ proof fn lowest_bit_is_next(whole: u64, done: Int, width: Int) {
   claim ones_below(whole, step + 1) == ones_below(whole, done) + 1 by { cases done }
   claim rest & (rest - 1) == (whole >> (step + 1)) <<% (step + 1) by { cases done }
 }
+
+proof fn outline_falls(bits: [u8], at: Int, level: Int, rank: Int) {
+  require rank > 0
+  claim traced_height(bits, at, level, rank) <= traced_height(bits, at, level, rank - 1)
+}
