@@ -62,7 +62,7 @@ pub type Index {
   fresh_interval: FreshInterval,
   cases: Map<Text, List<Chain>>,
 }
-  claim every _, chains in @cases { format.covers_grid(chains, @grid) }
+  claim format.all_cover_grid(@cases, @grid, @fresh_interval)
 
 pub spec fn Index.has_case(self, failure_case: Str) -> Bool { @cases.has(failure_case) }
 
@@ -129,6 +129,7 @@ pub fn Index.add<E>(edit self, failure_case: Str, results: Table, report: fn(Str
     }
 
     invariant writers.size == @grid.waves.size
+    invariant every writer in writers { writer.interval == @fresh_interval }
     invariant every wave, writer in writers { has_written(writer, shape, results, wave, heading) }
 
     staircases = boundary.staircases_at(results, heading)
@@ -145,9 +146,7 @@ pub fn Index.add<E>(edit self, failure_case: Str, results: Table, report: fn(Str
   var chains = List<Chain>()
   for wave, writer in take writers {
     invariant chains.size == wave and are_boundary(chains, results)
-    invariant every stored in chains {
-      stored.shape == shape and stored.headings == @grid.headings.size
-    }
+    invariant every stored in chains { format.is_on_grid(stored, @grid, @fresh_interval) }
 
     chains.push(writer.finish())
   }
@@ -176,8 +175,21 @@ pub fn Index.to_bytes(self) -> List<u8> { format.encode(@grid, @fresh_interval, 
 
 // Loads what to_bytes wrote. It checks every staircase, and keeps them in their coded form.
 pub fn Index.from_bytes(bytes: [u8]) -> Index fails Unreadable {
+  claim never panics
+  claim terminates
+  claim if succeeds { format.has_checksum(bytes) }
+
   (grid, fresh_interval, cases) = format.decode(bytes)
   Index { grid, fresh_interval, cases }
+}
+
+// Whatever was saved can be loaded, and is the very same index.
+pub proof fn saved_index_loads(index: Index) {
+  claim if index.to_bytes() returns saved { Index.from_bytes(saved).is_same_as(index) }
+}
+
+pub spec fn Index.is_same_as(self, other: Index) -> Bool {
+  format.are_same((@grid, @fresh_interval, @cases), (other.grid, other.fresh_interval, other.cases))
 }
 
 // Returns the names in the order that they were added.

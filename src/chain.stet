@@ -289,6 +289,7 @@ pub fn Chain.from_bits(
       height == height_in(bits, shape, heading - 1, current)
     }
 
+    invariant every height in heights { 0 <= height <= shape.winds }
     invariant records.has_fresh_starts(bits, shape, interval, heading, fresh_starts)
     invariant records.has_valid_records(bits, shape, interval, heading)
 
@@ -298,6 +299,8 @@ pub fn Chain.from_bits(
       records.is_valid_record(bits, shape, interval, heading)
     }
 
+    proof records.starts_rise(bits, shape, heading, headings)
+    if position > 8 * bits.size { return none }
     is_fresh = heading % interval == 0
     if is_fresh { fresh_starts.push(position) }
     body = position + tag_bits

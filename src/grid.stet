@@ -30,6 +30,7 @@ pub type Grid {
 }
   claim is_axis(@headings) and is_axis(@winds) and is_axis(@currents) and is_axis(@waves)
   claim every heading in @headings { heading < 360.0 }
+  claim @headings.size * @winds.size * @currents.size * @waves.size <= 1 << 56
 
 pub Grid is Equal
 
@@ -49,6 +50,13 @@ pub proof fn axis_rises(values: [F64]) {
 // Each axis lists its values in rising order, at any spacing. Headings are in degrees.
 pub fn Grid.new(headings: [F64], winds: [F64], currents: [F64], waves: [F64]) -> Grid
     fails BadGrid {
+  claim succeeds
+    == (is_axis(headings)
+      and is_axis(winds)
+      and is_axis(currents)
+      and is_axis(waves)
+      and (every heading in headings { heading < 360.0 })
+      and headings.size * winds.size * currents.size * waves.size <= 1 << 56)
   claim if succeeds {
     identical(result.headings[..], headings)
       and identical(result.winds[..], winds)
@@ -62,13 +70,13 @@ pub fn Grid.new(headings: [F64], winds: [F64], currents: [F64], waves: [F64]) ->
   check_axis(:current, currents)
   check_axis(:wave, waves)
 
-  var cells: Size = 1
-  for size in [headings.size, winds.size, currents.size, waves.size] {
-    product = cells.checked_mul(size) else fail :too_many_cells
-    cells = Size.of(product) else fail :too_many_cells
-  }
-
+  _ = times(times(times(headings.size, winds.size), currents.size), waves.size)
   Grid { headings, winds, currents, waves }
+}
+
+fn times(cells: Size, size: Size) -> Size fails BadGrid {
+  product = cells.checked_mul(size) else fail :too_many_cells
+  Size.of(product) else fail :too_many_cells
 }
 
 fn check_axis(axis: Axis, values: [F64]) fails BadGrid {

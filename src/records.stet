@@ -47,6 +47,11 @@ pub spec fn record_start(bits: [u8], shape: Shape, heading: Int) -> Int {
   }
 }
 
+pub proof fn starts_rise(bits: [u8], shape: Shape, earlier: Int, later: Int) {
+  require earlier <= later
+  claim record_start(bits, shape, earlier) <= record_start(bits, shape, later)
+}
+
 // The height that the record at `at` gives a current, if the record before it gave `previous`.
 pub spec fn next_height(bits: [u8], shape: Shape, at: Int, current: Int, previous: Int) -> Int {
   if tag_at(bits, at) == 7 {
