@@ -1,0 +1,157 @@
+// The harm that must never happen, from a table going in to an answer on the bridge. This file is
+// only here for its proofs. It speaks of raw results, and not of staircases or of rounding.
+
+import ./holdfast { Cell, Choice, Index, Table, Verdict, Weather }
+import ./src/boundary
+import ./src/grid as grids
+import ./src/rules
+
+// Adds a failure case to any index, then adds another, saves the index and loads it.
+fn delivered(take index: Index, name: Str, results: Table, later: (Text, Table)) -> Index {
+  claim if succeeds { result.stores(name, results) }
+
+  index.add(name, results, _ => {})
+  index.add(later.0, later.1, _ => {})
+  Index.from_bytes(index.to_bytes())
+}
+
+// Whether every run at a grid heading passed, in this weather and in all that's milder.
+spec fn nothing_failed(results: Table, heading: Int, weather: Weather) -> Bool {
+  opaque
+
+  every wind_level, wind in results.grid.winds {
+    every current_level, current in results.grid.currents {
+      every wave_level, wave in results.grid.waves {
+        if wind <= weather.wind and current <= weather.current and wave <= weather.wave {
+          results.has_pass(heading, wind_level, current_level, wave_level)
+        }
+      }
+    }
+  }
+}
+
+// The ship is never said to hold where a run failed, at the headings on either side. That's still
+// so if the wind rises by the margin.
+pub fn no_failure_is_approved(
+  index: Index,
+  name: Str,
+  results: Table,
+  later: (Text, Table),
+  heading: F64,
+  weather: Weather,
+) -> Verdict {
+  claim if succeeds and result is :holds(margin) and 0.0 <= heading < 360.0 {
+    every from in 0..results.grid.headings.size {
+      every to in 0..results.grid.headings.size {
+        if grids.is_between(results.grid.headings, from, to, heading) {
+          every wind in [weather.wind, weather.wind + margin.extra_wind] {
+            nothing_failed(results, from, Weather { ..weather, wind })
+              and nothing_failed(results, to, Weather { ..weather, wind })
+          }
+        }
+      }
+    }
+  }
+
+  display = delivered(index, name, results, later)
+  proof allowed_is_safe(results, weather)
+  proof neighbors_are_unique(display.grid.headings, results.grid.headings, heading)
+  display.verdict(name, heading, weather)
+}
+
+// No heading is recommended at which a run failed, even if the wind rises by its margin.
+pub fn no_failure_is_recommended(
+  index: Index,
+  name: Str,
+  results: Table,
+  later: (Text, Table),
+  weather: Weather,
+) -> List<Choice>? {
+  claim if succeeds and result is some(choices) {
+    every choice in choices {
+      any at, heading in results.grid.headings {
+        choice.heading == heading
+          and every wind in [weather.wind, weather.wind + choice.margin.extra_wind] {
+            nothing_failed(results, at, Weather { ..weather, wind })
+          }
+      }
+    }
+  }
+
+  proof allowed_is_safe(results, weather)
+  delivered(index, name, results, later).best_headings(name, weather)
+}
+
+// No capability is lost: a run's own heading and weather hold, unless it or a milder run failed.
+pub fn no_sound_pass_is_lost(
+  index: Index,
+  name: Str,
+  results: Table,
+  later: (Text, Table),
+  cell: Cell,
+) -> Verdict {
+  claim if succeeds and nothing_failed(results, cell.heading, results.grid.weather_at(cell)) {
+    result is :holds(_)
+  }
+
+  (heading, weather) = (results.grid.headings[cell.heading], results.grid.weather_at(cell))
+  display = delivered(index, name, results, later)
+  proof safe_is_allowed(results, cell)
+  proof grids.axis_rises(display.grid.headings)
+  prove display.grid.headings[cell.heading] == heading
+  prove grids.headings_around(display.grid, heading) == some((cell.heading, cell.heading))
+  display.verdict(name, heading, weather)
+}
+
+// The claims of `add` are proved for the closures that this package passes, so this one may fail.
+pub fn add_unless_flawed(edit index: Index, name: Str, results: Table) {
+  index.add(name, results, stray => fail stray)
+}
+
+proof fn allowed_is_safe(results: Table, weather: Weather) {
+  claim every heading in 0..results.grid.headings.size {
+    every wind: F64 {
+      if rules.allows(results, heading, wind, weather.current, weather.wave) {
+        nothing_failed(results, heading, Weather { ..weather, wind })
+      }
+    }
+  }
+
+  grids.axis_rises(results.grid.winds)
+  grids.axis_rises(results.grid.currents)
+  grids.axis_rises(results.grid.waves)
+}
+
+proof fn safe_is_allowed(results: Table, cell: Cell) {
+  require results.grid.has(cell)
+
+  spec weather = results.grid.weather_at(cell)
+  claim if nothing_failed(results, cell.heading, weather) {
+    rules.allows(results, cell.heading, weather.wind, weather.current, weather.wave)
+  }
+
+  grids.axis_rises(results.grid.winds)
+  grids.axis_rises(results.grid.currents)
+  grids.axis_rises(results.grid.waves)
+  prove if nothing_failed(results, cell.heading, weather) {
+    boundary.counts_as_pass(results, cell.heading, cell.wind, cell.current, cell.wave)
+  }
+}
+
+proof fn neighbors_are_unique(a: [F64], b: [F64], heading: F64) {
+  require grids.is_axis(a), a == b
+  claim every from in 0..a.size {
+    every to in 0..a.size {
+      every other_from in 0..a.size {
+        every other_to in 0..a.size {
+          if grids.is_between(a, from, to, heading)
+              and grids.is_between(b, other_from, other_to, heading) {
+            from == other_from and to == other_to
+          }
+        }
+      }
+    }
+  }
+
+  grids.axis_rises(a)
+}
