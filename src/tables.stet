@@ -2,6 +2,7 @@
 
 import cursor/low_bits
 import ./grid { Cell, Grid, Weather }
+import ./stream
 
 pub type Table { pub readonly grid: Grid, bits: List<u8> }
 
@@ -47,18 +48,64 @@ pub fn Table.from_bits(take grid: Grid, take bits: List<u8>) -> Table fails Wron
 
 // Asks whether the ship holds its position at each of the grid's headings, in each weather.
 pub fn Table.filled_by<E>(grid: Grid, holds: fn(F64, Weather) -> Bool fails E) -> Table fails E {
+  claim if succeeds {
+    identical(result.grid, grid) and every cell: Cell {
+      if grid.has(cell)
+          and holds(grid.headings[cell.heading], grid.weather_at(cell)) returns passed {
+        result.has_pass(cell.heading, cell.wind, cell.current, cell.wave) == passed
+      }
+    }
+  }
+
   var writer = low_bits.Writer.new()
-  for heading in grid.headings {
-    for wave in grid.waves {
-      for current in grid.currents {
-        for wind in grid.winds {
-          writer.put(Int(holds(heading, Weather { wind, current, wave })), 1)
+  for heading_at, heading in grid.headings {
+    invariant writer.position() == row_start(grid, heading_at, 0, 0)
+
+    for wave_at, wave in grid.waves {
+      invariant writer.position() == row_start(grid, heading_at, 0, wave_at)
+
+      for current_at, current in grid.currents {
+        invariant writer.position() == row_start(grid, heading_at, current_at, wave_at)
+
+        for wind_at, wind in grid.winds {
+          invariant writer.position() == row_start(grid, heading_at, current_at, wave_at) + wind_at
+          invariant every bits: List<u8> {
+            every cell: Cell {
+              if stream.starts_with(bits, writer)
+                  and grid.has(cell)
+                  and position_of(grid, cell) < writer.position()
+                  and holds(grid.headings[cell.heading], grid.weather_at(cell)) returns passed {
+                low_bits.bit_at(bits, position_of(grid, cell)) == Int(passed)
+              }
+            }
+          }
+
+          spec here = Cell {
+            heading: heading_at,
+            wind: wind_at,
+            current: current_at,
+            wave: wave_at,
+          }
+
+          prove every cell: Cell {
+            if grid.has(cell) and cell != here {
+              position_of(grid, cell) != position_of(grid, here)
+            }
+          } by {
+            cells_are_apart(grid, cell, here)
+          }
+
+          stream.put(edit writer, Int(holds(heading, Weather { wind, current, wave })), 1)
         }
       }
     }
   }
 
-  Table { grid, bits: writer.finish() }
+  Table { grid, bits: stream.finish(writer) }
+}
+
+spec fn position_of(grid: Grid, cell: Cell) -> Int {
+  row_start(grid, cell.heading, cell.current, cell.wave) + cell.wind
 }
 
 pub fn Table.set(edit self, cell: Cell, passes: Bool) {
@@ -73,9 +120,7 @@ pub fn Table.set(edit self, cell: Cell, passes: Bool) {
 
   position = bit_position(@grid, cell)
   prove every other: Cell {
-    if other != cell and @grid.has(other) {
-      row_start(@grid, other.heading, other.current, other.wave) + other.wind != position
-    }
+    if other != cell and @grid.has(other) { position_of(@grid, other) != position }
   } by {
     cells_are_apart(@grid, cell, other)
   }
@@ -101,8 +146,7 @@ inline fn set_bit(edit bits: [u8], position: Size, value: Bool) {
 
 proof fn cells_are_apart(grid: Grid, a: Cell, b: Cell) {
   require grid.has(a), grid.has(b), a != b
-  claim row_start(grid, a.heading, a.current, a.wave) + a.wind
-    != row_start(grid, b.heading, b.current, b.wave) + b.wind
+  claim position_of(grid, a) != position_of(grid, b)
 
   (waves, currents) = (grid.waves.size, grid.currents.size)
   (sheet_a, sheet_b) = (a.heading * waves + a.wave, b.heading * waves + b.wave)
@@ -172,7 +216,7 @@ inline fn bits_before(bits: [u8], start: Int, value: Bool) -> Int {
 inline fn bit_position(grid: Grid, cell: Cell) -> Size {
   require cell.heading < grid.headings.size, cell.wind < grid.winds.size
   require cell.current < grid.currents.size, cell.wave < grid.waves.size
-  claim result == row_start(grid, cell.heading, cell.current, cell.wave) + cell.wind
+  claim result == position_of(grid, cell)
 
   row = (cell.heading * grid.waves.size + cell.wave) * grid.currents.size + cell.current
   row * grid.winds.size + cell.wind
