@@ -86,7 +86,7 @@ spec fn are_boundary(chains: [Chain], results: Table) -> Bool {
 
 // A longer interval between fresh starts makes the index smaller, and a verdict slower.
 pub fn Index.new(take grid: Grid, fresh_interval: FreshInterval = 16) -> Index {
-  claim identical(result.grid, grid)
+  claim identical(result.grid, grid) and every name: Text { not result.has_case(name) }
 
   Index { grid, fresh_interval, cases: Map() }
 }
@@ -199,6 +199,7 @@ pub fn Index.failure_cases(self) -> List<Text> { @cases.keys() }
 // rounded up, and a heading between two of the grid's gets the worse of their answers.
 pub fn Index.verdict(self, failure_case: Str, heading: F64, weather: Weather) -> Verdict
     fails UnknownCase | BadReading {
+  claim never panics except [spare_wind]
   claim succeeds == (@has_case(failure_case) and heading.is_finite() and grids.is_readable(weather))
   claim if succeeds {
     (result is :not_simulated)
@@ -281,6 +282,7 @@ spec fn is_limited_by(results: Table, from: Int, to: Int, weather: Weather, heig
 // first, and equal margins in order of heading. It returns none if the weather is beyond the grid.
 pub fn Index.best_headings(self, failure_case: Str, weather: Weather) -> List<Choice>?
     fails UnknownCase | BadReading {
+  claim never panics except [spare_wind]
   claim succeeds == (@has_case(failure_case) and grids.is_readable(weather))
   claim if succeeds { (result is none) == @grid.is_exceeded_by(weather) }
   claim if succeeds and result is some(choices) { is_best_first(choices) }
@@ -355,6 +357,9 @@ spec fn is_best_first(choices: [Choice]) -> Bool {
 
 // Returns each heading whose staircase is above the wind's level, with its height, highest first.
 inline fn ranked_heights(stored: Chain, levels: grids.Levels) -> List<(Size, Size)> {
+  proved require stored.headings > 0 and levels.current < stored.shape.currents
+  claim never panics
+  claim every item in result { item.1 <= stored.shape.winds }
   claim are_above(result, stored, levels, stored.headings)
   claim every j in 0..result.size {
     every i in 0..j {

@@ -103,7 +103,11 @@ pub fn no_sound_pass_is_lost(
   display.verdict(name, heading, weather)
 }
 
-// The claims of `add` are proved for the closures that this package passes, so this one may fail.
+// A function that takes a closure is proved for those that this package passes it, such as these.
+pub fn filled_up_to(grid: grids.Grid, limit: F64) -> Table {
+  Table.filled_by(grid, (_, weather) => weather.wind <= limit)
+}
+
 pub fn add_unless_flawed(edit index: Index, name: Str, results: Table) {
   index.add(name, results, stray => fail stray)
 }

@@ -364,12 +364,14 @@ pub inline fn Chain.each_height(
   for heading in first - first % @interval..first {
     invariant @is_ready_for(heading, current, position, height)
 
+    proof has_record(self, heading, current)
     @follow(current, edit position, edit height)
   }
 
   for heading in first..last + 1 {
     invariant @is_ready_for(heading, current, position, height)
 
+    proof has_record(self, heading, current)
     @follow(current, edit position, edit height)
     prove height == @height(heading, current)
     visit(heading, height)
@@ -379,12 +381,17 @@ pub inline fn Chain.each_height(
 // Whether a walk is at a heading's record, and has the height before it if that's needed.
 spec fn Chain.is_ready_for(self, heading: Int, current: Int, position: Int, height: Int) -> Bool {
   position == record_start(@bits, @shape, heading)
+    and 0 <= height <= @shape.winds
     and (records.tag_at(@bits, position) == 7 or height == @height(heading - 1, current))
 }
 
 // Follows one current's height through the record at `position`, and moves on to the next record.
 inline fn Chain.follow(self, current: Size, edit position: Int, edit height: Int) {
+  proved require current < @shape.currents and 0 <= height <= @shape.winds
+  proved require 0 <= position <= 8 * @bits.size
+    and records.has_a_step_for_each(@bits, @shape, position)
   spec next = records.next_height(@bits, @shape, old position, current, old height)
+  claim never panics
   claim position == records.record_end(@bits, @shape, old position)
   claim if next >= 0 { height == next }
 
@@ -400,6 +407,8 @@ inline fn Chain.follow(self, current: Size, edit position: Int, edit height: Int
 
 // Returns the lower of two headings' heights at one current. Neighbors share one walk.
 pub fn Chain.lower_height(self, before: Size, after: Size, current: Size) -> Size {
+  proved require before < @headings and after < @headings and current < @shape.currents
+  claim never panics
   claim result == min(@height(before, current), @height(after, current))
 
   if before <= after <= before + 1 { return @lowest_height(before, after, current) }
@@ -445,4 +454,15 @@ proof fn fresh_starts_grow(
   claim records.has_fresh_starts(bits, shape, interval, heading + 1, after)
 
   prove (heading % interval == 0) == (heading == before.size * interval)
+}
+
+proof fn has_record(chain: Chain, heading: Int, current: Int) {
+  require 0 <= heading < chain.headings, 0 <= current < chain.shape.currents
+
+  spec start = record_start(chain.bits, chain.shape, heading)
+  claim start <= 8 * chain.bits.size and records.has_a_step_for_each(chain.bits, chain.shape, start)
+  claim 0 <= chain.height(heading, current) <= chain.shape.winds
+
+  records.starts_rise(chain.bits, chain.shape, heading, chain.headings)
+  prove records.is_valid_record(chain.bits, chain.shape, chain.interval, heading)
 }

@@ -105,3 +105,7 @@ pub spec fn is_chain(bits: [u8], shape: Shape, interval: Int, headings: Int) -> 
   has_valid_records(bits, shape, interval, headings)
     and stream.ends_at(bits, record_start(bits, shape, headings))
 }
+
+pub spec fn has_a_step_for_each(bits: [u8], shape: Shape, at: Int) -> Bool {
+  tag_at(bits, at) != 7 or stream.ones(bits, at + 3, record_end(bits, shape, at)) == shape.currents
+}

@@ -179,8 +179,9 @@ spec fn is_read_to(
 }
 
 // Returns one height of the staircase that begins at bit `start`, without working out the others.
-// The bits have to come from `write`, or to have passed `read_all`.
 pub inline fn height_at(bits: [u8], start: Int, shape: Shape, current: Size) -> Int {
+  proved require 0 <= start <= 1 << 60 and current < ones(bits, start, start + size_in_bits(shape))
+  claim never panics
   claim max(result, -1) == traced_height(bits, start, shape.winds, current)
 
   var rank: Int = current
@@ -198,6 +199,12 @@ pub inline fn height_at(bits: [u8], start: Int, shape: Shape, current: Size) -> 
     }
 
     proof chunk_has_ones(chunk, bits, start, start + offset, chunk_bits)
+    prove if offset + chunk_bits >= size_in_bits(shape) {
+      ones(bits, start, start + offset + chunk_bits) > current
+    } by {
+      stream.ones_add_up(bits, start, start + size_in_bits(shape), start + offset + chunk_bits)
+    }
+
     rank -= chunk.count_ones()
   }
 
