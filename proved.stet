@@ -99,7 +99,6 @@ pub fn no_sound_pass_is_lost(
   proof safe_is_allowed(results, cell)
   proof grids.axis_rises(display.grid.headings)
   prove display.grid.headings[cell.heading] == heading
-  prove grids.headings_around(display.grid, heading) == some((cell.heading, cell.heading))
   display.verdict(name, heading, weather)
 }
 

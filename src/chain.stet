@@ -106,14 +106,6 @@ pub fn Writer.push(edit self, take heights: List<Size>) {
     }
   }
 
-  prove every bits: List<u8> {
-    if stream.starts_with(bits, @output) {
-      records.has_fresh_starts(bits, @shape, @interval, @written + 1, @fresh_starts)
-    }
-  } by {
-    fresh_starts_grow(bits, @shape, @interval, @written, old @fresh_starts, @fresh_starts)
-  }
-
   @pushed = proof_only(@pushed + [heights])
   @previous = heights
   @written += 1
@@ -217,7 +209,6 @@ fn plan_patch(shape: Shape, from: [Size], to: [Size]) -> Patch? {
   }
 
   patch = Patch { width: u64(highest - lowest).bit_width(), count, bias: -lowest }
-  prove highest - lowest < 1 << patch.width
   is_shorter = move_offset(shape, patch, count) < steps.size_in_bits(shape)
   if patch.width < steps_tag and is_shorter { patch } else { none }
 }
@@ -336,9 +327,6 @@ fn is_staircase(heights: [Int], shape: Shape) -> Bool {
   var level: Int = shape.winds
   for at, height in heights {
     invariant level == if at == 0 { shape.winds } else { heights[at - 1] }
-    invariant level <= shape.winds
-      and every earlier in heights[..at] { level <= earlier <= shape.winds }
-    invariant every i in 1..at { heights[i] <= heights[i - 1] }
 
     if height > level { return false }
     level = height
@@ -452,8 +440,6 @@ proof fn fresh_starts_grow(
   require if heading % interval == 0 { after == before + [start] } else { after == before }
 
   claim records.has_fresh_starts(bits, shape, interval, heading + 1, after)
-
-  prove (heading % interval == 0) == (heading == before.size * interval)
 }
 
 proof fn has_record(chain: Chain, heading: Int, current: Int) {
@@ -464,5 +450,4 @@ proof fn has_record(chain: Chain, heading: Int, current: Int) {
   claim 0 <= chain.height(heading, current) <= chain.shape.winds
 
   records.starts_rise(chain.bits, chain.shape, heading, chain.headings)
-  prove records.is_valid_record(chain.bits, chain.shape, chain.interval, heading)
 }

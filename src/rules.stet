@@ -37,6 +37,4 @@ pub proof fn height_decides(
     allows(results, heading, wind, weather.current, weather.wave)
       == (height > 0 and wind <= results.grid.winds[height - 1])
   }
-
-  grids.axis_rises(results.grid.winds)
 }

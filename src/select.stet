@@ -44,8 +44,6 @@ inline fn running_totals(word: u64) -> u64 {
   pairs = word -% ((word >> 1) & 0x5555_5555_5555_5555)
   nibbles = (pairs & 0x3333_3333_3333_3333) + ((pairs >> 2) & 0x3333_3333_3333_3333)
   bytes = (nibbles + (nibbles >> 4)) & 0x0f0f_0f0f_0f0f_0f0f
-  prove every at in 0..8 { byte_at(bytes, at) == byte_at(word, at).count_ones() }
-  prove every at in 0..8 { byte_at(bytes, at) <= 8 }
   bytes *% low_bit_of_each_byte
 }
 
@@ -61,7 +59,6 @@ inline fn bytes_up_to(totals: u64, rank: Int) -> Int {
 
   ranks = (u64(rank) * low_bit_of_each_byte) | high_bit_of_each_byte
   flags = (ranks -% totals) & high_bit_of_each_byte
-  prove every at in 0..8 { byte_at(totals, at) <= 64 }
   proof bytes_do_not_borrow(totals, u64(rank))
   proof count_of_flags(flags)
   flags.count_ones()
@@ -92,9 +89,7 @@ proof fn count_of_flags(flags: u64) {
 proof fn counts_add_up(word: u64, at: Int, width: Int) {
   require 0 <= at < 8, 0 <= width <= 8
   claim ones_below(word, 8 * at + width)
-      == ones_below(word, 8 * at) + ones_below(byte_at(word, at), width) by {
-    cases at
-  }
+    == ones_below(word, 8 * at) + ones_below(byte_at(word, at), width)
 }
 
 // Item 8 * byte + rank is the position of the set bit that has that rank.
@@ -115,9 +110,7 @@ fn ByteTable.new() -> ByteTable {
 
 fn position_in_byte(byte: u8, rank: Int) -> u8 {
   require 0 <= rank < 8
-  claim if rank < u64(byte).count_ones() { result < 8 and has_rank(byte, result, rank) } by {
-    cases rank
-  }
+  claim if rank < u64(byte).count_ones() { result < 8 and has_rank(byte, result, rank) }
 
   var rest = byte
   for _ in 0..rank { rest &= rest -% 1 }

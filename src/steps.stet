@@ -69,7 +69,6 @@ pub fn write(edit writer: low_bits.Writer, shape: Shape, heights: [Size]) {
       }
     } by {
       stream.ones_add_up(bits, start, from, step)
-      prove bit_at(bits, step) == 1
       trace_skips(bits, start, step, shape.winds, current)
     }
 
@@ -199,11 +198,6 @@ pub inline fn height_at(bits: [u8], start: Int, shape: Shape, current: Size) -> 
     }
 
     proof chunk_has_ones(chunk, bits, start, start + offset, chunk_bits)
-    prove if offset + chunk_bits >= size_in_bits(shape) {
-      ones(bits, start, start + offset + chunk_bits) > current
-    } by {
-      stream.ones_add_up(bits, start, start + size_in_bits(shape), start + offset + chunk_bits)
-    }
 
     rank -= chunk.count_ones()
   }

@@ -24,7 +24,7 @@ pub inline fn put(edit writer: Writer, value: Int, width: Int) {
   }
 
   writer.put(value, width)
-  prove writer.number_at(start, width) == value by { cases width }
+  prove writer.number_at(start, width) == value
   prove every bits: List<u8> {
     if starts_with(bits, writer) { number_at(bits, start, width) == value }
   } by {

@@ -149,11 +149,7 @@ proof fn cells_are_apart(grid: Grid, a: Cell, b: Cell) {
   claim position_of(grid, a) != position_of(grid, b)
 
   (waves, currents) = (grid.waves.size, grid.currents.size)
-  (sheet_a, sheet_b) = (a.heading * waves + a.wave, b.heading * waves + b.wave)
-  (row_a, row_b) = (sheet_a * currents + a.current, sheet_b * currents + b.current)
   digits_are_unique(a.heading, a.wave, b.heading, b.wave, waves)
-  digits_are_unique(sheet_a, a.current, sheet_b, b.current, currents)
-  digits_are_unique(row_a, a.wind, row_b, b.wind, grid.winds.size)
 }
 
 proof fn digits_are_unique(high_a: Int, low_a: Int, high_b: Int, low_b: Int, base: Int) {
@@ -205,11 +201,7 @@ inline fn bits_before(bits: [u8], start: Int, value: Bool) -> Int {
   word = low_bits.peek_at(bits, start)
   prove low_bits.word_matches(word, bits, start, 0, 57)
   count = (if value { word } else { ~word }).trailing_zeros()
-  prove every i in 0..64 {
-    if i <= count { (has_bit(word, i) == value) == (i == count) }
-  } by bits
 
-  prove every at in start..start + min(count, 56) { has_bit(word, at - start) != value }
   count
 }
 
