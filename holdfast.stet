@@ -3,6 +3,8 @@
 
 pub module
 
+part src/terms, src/proofs/holdfast
+
 import ./src/boundary
 import ./src/chain { Chain }
 import ./src/format
@@ -63,26 +65,6 @@ pub type Index {
   cases: Map<Text, List<Chain>>,
 }
   claim format.all_cover_grid(@cases, @grid, @fresh_interval)
-
-pub spec fn Index.has_case(self, failure_case: Str) -> Bool { @cases.has(failure_case) }
-
-// Whether the bits of a failure case hold exactly the boundary of this table. `add` makes it so,
-// and each answer is claimed to be right for any such table.
-pub spec fn Index.stores(self, failure_case: Str, results: Table) -> Bool {
-  results.grid == @grid
-    and @cases.get(failure_case) is some(chains)
-    and are_boundary(chains, results)
-}
-
-spec fn are_boundary(chains: [Chain], results: Table) -> Bool {
-  every wave, stored in chains {
-    every heading in 0..results.grid.headings.size {
-      every current in 0..results.grid.currents.size {
-        boundary.is_height(results, heading, current, wave, stored.height(heading, current))
-      }
-    }
-  }
-}
 
 // A longer interval between fresh starts makes the index smaller, and a verdict slower.
 pub fn Index.new(take grid: Grid, fresh_interval: FreshInterval = 16) -> Index {
@@ -154,23 +136,6 @@ pub fn Index.add<E>(edit self, failure_case: Str, results: Table, report: fn(Str
   @cases[failure_case] = chains
 }
 
-// Whether a writer has been given one wave height's staircases, for the first `headings` headings.
-spec fn has_written(
-  writer: chain.Writer,
-  shape: Shape,
-  results: Table,
-  wave: Int,
-  headings: Int,
-) -> Bool {
-  writer.shape == shape
-    and writer.pushed.size == headings
-    and every heading, stairs in writer.pushed {
-      every current, height in stairs {
-        boundary.is_height(results, heading, current, wave, height)
-      }
-    }
-}
-
 pub fn Index.to_bytes(self) -> List<u8> { format.encode(@grid, @fresh_interval, @cases) }
 
 // Loads what to_bytes wrote. It checks every staircase, and keeps them in their coded form.
@@ -186,10 +151,6 @@ pub fn Index.from_bytes(bytes: [u8]) -> Index fails Unreadable {
 // Whatever was saved can be loaded, and is the very same index.
 pub proof fn saved_index_loads(index: Index) {
   claim if index.to_bytes() returns saved { Index.from_bytes(saved).is_same_as(index) }
-}
-
-pub spec fn Index.is_same_as(self, other: Index) -> Bool {
-  format.are_same((@grid, @fresh_interval, @cases), (other.grid, other.fresh_interval, other.cases))
 }
 
 // Returns the names in the order that they were added.
@@ -229,52 +190,13 @@ pub fn Index.verdict(self, failure_case: Str, heading: F64, weather: Weather) ->
   prove every results: Table {
     if @stores(failure_case, results) { is_limited_by(results, before, after, weather, height) }
   } by {
-    rules.height_decides(
-      results,
-      before,
-      weather,
-      levels,
-      chains[levels.wave].height(before, levels.current),
-    )
-    rules.height_decides(
-      results,
-      after,
-      weather,
-      levels,
-      chains[levels.wave].height(after, levels.current),
-    )
+    heights_decide(chains, results, weather, levels)
   }
 
   if levels.wind < height {
     :holds(margin(@grid.winds, height, weather.wind))
   } else {
     :loses_position
-  }
-}
-
-// Whether the table allows a wind at two headings, in the current and waves of this weather.
-spec fn both_allow(results: Table, from: Int, to: Int, weather: Weather, wind: F64) -> Bool {
-  allows(results, from, wind, weather.current, weather.wave)
-    and allows(results, to, wind, weather.current, weather.wave)
-}
-
-// Whether the table allows this weather, and the margin is right for it. Each wind up to the limit
-// is allowed, and none above it. The extra wind is all that's left, short of rounding past it.
-spec fn holds_with(results: Table, from: Int, to: Int, weather: Weather, shown: Margin) -> Bool {
-  (wind, limit, winds) = (weather.wind, shown.wind_limit, results.grid.winds)
-  wind <= limit
-    and (every other: F64 {
-      both_allow(results, from, to, weather, other) == (other <= limit)
-    })
-    and shown.is_top_of_grid == (limit == winds[winds.size - 1])
-    and wind + shown.extra_wind <= limit
-    and if wind + (limit - wind) <= limit { identical(shown.extra_wind, limit - wind) }
-}
-
-spec fn is_limited_by(results: Table, from: Int, to: Int, weather: Weather, height: Int) -> Bool {
-  0 <= height <= results.grid.winds.size and every wind: F64 {
-    both_allow(results, from, to, weather, wind)
-      == (height > 0 and wind <= results.grid.winds[height - 1])
   }
 }
 
@@ -305,54 +227,13 @@ pub fn Index.best_headings(self, failure_case: Str, weather: Weather) -> List<Ch
   prove every results: Table {
     if @stores(failure_case, results) { are_all_that_hold(choices, results, weather) }
   } by {
-    prove every heading in 0..@grid.headings.size {
-      is_limited_by(
-        results,
-        heading,
-        heading,
-        weather,
-        chains[levels.wave].height(heading, levels.current),
-      )
-    } by {
-      rules.height_decides(
-        results,
-        heading,
-        weather,
-        levels,
-        chains[levels.wave].height(heading, levels.current),
-      )
-    }
-
+    heights_decide(chains, results, weather, levels)
     prove every i, choice in choices {
       holds_with(results, ranked[i].0, ranked[i].0, weather, choice.margin)
     }
   }
 
   choices
-}
-
-// Whether each choice holds with its margin, and no heading that holds is left out.
-spec fn are_all_that_hold(choices: [Choice], results: Table, weather: Weather) -> Bool {
-  (every choice in choices {
-    any at, heading in results.grid.headings {
-      choice.heading == heading and holds_with(results, at, at, weather, choice.margin)
-    }
-  })
-    and every at, heading in results.grid.headings {
-      if allows(results, at, weather.wind, weather.current, weather.wave) {
-        any choice in choices { choice.heading == heading }
-      }
-    }
-}
-
-spec fn is_best_first(choices: [Choice]) -> Bool {
-  every j, later in choices {
-    every earlier in choices[..j] {
-      earlier.margin.wind_limit > later.margin.wind_limit
-        or (earlier.margin.wind_limit == later.margin.wind_limit
-          and earlier.heading < later.heading)
-    }
-  }
 }
 
 // Returns each heading whose staircase is above the wind's level, with its height, highest first.
@@ -384,19 +265,6 @@ inline fn ranked_heights(stored: Chain, levels: grids.Levels) -> List<(Size, Siz
   holding
 }
 
-// Whether these are just the headings before `end` that are above the wind's level, with their
-// heights.
-spec fn are_above(found: [(Size, Size)], stored: Chain, levels: grids.Levels, end: Int) -> Bool {
-  (every item in found {
-    item.0 < end and levels.wind < item.1 == stored.height(item.0, levels.current)
-  })
-    and every heading in 0..end {
-      if levels.wind < stored.height(heading, levels.current) {
-        found.any(item => item.0 == heading)
-      }
-    }
-}
-
 // Returns the margin for a wind that's within the lowest `height` wind levels.
 fn margin(winds: [F64], height: Size, wind: F64) -> Margin {
   claim is_margin(result, winds, height, wind)
@@ -404,16 +272,6 @@ fn margin(winds: [F64], height: Size, wind: F64) -> Margin {
   wind_limit = winds[height - 1]
   extra_wind = spare_wind(wind, wind_limit)
   Margin { extra_wind, wind_limit, is_top_of_grid: height == winds.size }
-}
-
-// The extra wind never reaches past the limit, and is the whole difference unless that would.
-spec fn is_margin(shown: Margin, winds: [F64], height: Int, wind: F64) -> Bool {
-  if not (0 < height <= winds.size) { return false }
-  limit = winds[height - 1]
-  identical(shown.wind_limit, limit)
-    and shown.is_top_of_grid == (height == winds.size)
-    and wind + shown.extra_wind <= limit
-    and if wind + (limit - wind) <= limit { identical(shown.extra_wind, limit - wind) }
 }
 
 fn spare_wind(wind: F64, limit: F64) -> F64 {

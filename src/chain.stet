@@ -13,6 +13,8 @@
 // following one current from a staircase to the next takes two loads. At regular intervals there's
 // a fresh start, which is always step bits, so a read never has to go back far.
 
+part proofs/chain
+
 import cursor/low_bits
 import ./records { height_in, record_start }
 import ./steps { Shape }
@@ -57,21 +59,6 @@ pub type Writer {
         and has_staircases(bits, @shape, @pushed)
     }
   }
-
-pub spec fn fits(heights: [Size], shape: Shape) -> Bool {
-  heights.size == shape.currents and is_falling(heights, shape.winds)
-}
-
-spec fn is_falling(heights: [Int], winds: Int) -> Bool {
-  (every height in heights { 0 <= height <= winds })
-    and every i in 1..heights.size { heights[i] <= heights[i - 1] }
-}
-
-pub spec fn has_staircases(bits: [u8], shape: Shape, staircases: [List<Size>]) -> Bool {
-  every heading, heights in staircases {
-    every current, height in heights { height_in(bits, shape, heading, current) == height }
-  }
-}
 
 pub fn Writer.new(shape: Shape, interval: FreshInterval) -> Writer {
   claim result.shape == shape and result.interval == interval and result.pushed.size == 0
@@ -178,21 +165,6 @@ pub fn Writer.finish(take self) -> Chain {
 }
 
 data Patch { width: Int, count: Int, bias: Int }
-
-// Whether a patch covers every change between two staircases, and each of its fields fits.
-spec fn leads(patch: Patch, from: [Size], to: [Size]) -> Bool {
-  0 <= patch.width < 7
-    and 0 <= patch.count <= to.size == from.size
-    and 0 <= patch.bias < 1 << patch.width
-    and (every i in 0..patch.count { 0 <= to[i] - from[i] + patch.bias < 1 << patch.width })
-    and every i in patch.count..to.size { to[i] == from[i] }
-}
-
-spec fn is_patch_at(bits: [u8], shape: Shape, at: Int, patch: Patch) -> Bool {
-  patch.width == records.tag_at(bits, at) < 7
-    and patch.count == records.count_at(bits, shape, at)
-    and patch.bias == records.field_at(bits, shape, at, 0)
-}
 
 // Returns the narrowest patch between two staircases, or none if step bits should be used.
 fn plan_patch(shape: Shape, from: [Size], to: [Size]) -> Patch? {
@@ -345,6 +317,7 @@ pub inline fn Chain.each_height(
 ) {
   require current < @shape.currents, first <= last < @headings
 
+  // The walk to the first heading is a loop of its own, so a proof can count the calls of visit.
   var position = @fresh_starts[first / @interval], height = 0
   prove first - first % @interval == first / @interval * @interval
   prove (first - first % @interval) % @interval == 0
@@ -364,13 +337,6 @@ pub inline fn Chain.each_height(
     prove height == @height(heading, current)
     visit(heading, height)
   }
-}
-
-// Whether a walk is at a heading's record, and has the height before it if that's needed.
-spec fn Chain.is_ready_for(self, heading: Int, current: Int, position: Int, height: Int) -> Bool {
-  position == record_start(@bits, @shape, heading)
-    and 0 <= height <= @shape.winds
-    and (records.tag_at(@bits, position) == 7 or height == @height(heading - 1, current))
 }
 
 // Follows one current's height through the record at `position`, and moves on to the next record.
@@ -422,32 +388,4 @@ inline fn Chain.lowest_height(self, first: Size, last: Size, current: Size) -> S
   })
 
   lowest
-}
-
-proof fn fresh_starts_grow(
-  bits: [u8],
-  shape: Shape,
-  interval: Int,
-  heading: Int,
-  before: [Int],
-  after: [Int],
-) {
-  require interval > 0, heading >= 0
-  require records.has_fresh_starts(bits, shape, interval, heading, before)
-
-  spec start = record_start(bits, shape, heading)
-
-  require if heading % interval == 0 { after == before + [start] } else { after == before }
-
-  claim records.has_fresh_starts(bits, shape, interval, heading + 1, after)
-}
-
-proof fn has_record(chain: Chain, heading: Int, current: Int) {
-  require 0 <= heading < chain.headings, 0 <= current < chain.shape.currents
-
-  spec start = record_start(chain.bits, chain.shape, heading)
-  claim start <= 8 * chain.bits.size and records.has_a_step_for_each(chain.bits, chain.shape, start)
-  claim 0 <= chain.height(heading, current) <= chain.shape.winds
-
-  records.starts_rise(chain.bits, chain.shape, heading, chain.headings)
 }

@@ -91,7 +91,11 @@ fn check_axis(axis: Axis, values: [F64]) fails BadGrid {
 
 fn is_magnitude(value: F64) -> Bool { value.is_finite() and value >= 0.0 }
 
-pub fn Grid.cell_count(self) -> Size { @headings.size * @winds.size * @currents.size * @waves.size }
+pub fn Grid.cell_count(self) -> Size {
+  claim result == @headings.size * @waves.size * @currents.size * @winds.size
+
+  @headings.size * @winds.size * @currents.size * @waves.size
+}
 
 pub spec fn Grid.has(self, cell: Cell) -> Bool {
   cell.heading < @headings.size
@@ -101,6 +105,11 @@ pub spec fn Grid.has(self, cell: Cell) -> Bool {
 }
 
 pub fn Grid.weather_at(self, cell: Cell) -> Weather {
+  require cell.wind < @winds.size, cell.current < @currents.size, cell.wave < @waves.size
+  claim never panics
+  claim identical(result.wind, @winds[cell.wind]) and identical(result.wave, @waves[cell.wave])
+  claim identical(result.current, @currents[cell.current])
+
   Weather { wind: @winds[cell.wind], current: @currents[cell.current], wave: @waves[cell.wave] }
 }
 

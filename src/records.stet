@@ -82,15 +82,17 @@ pub spec fn has_fresh_starts(
     and every i, start in starts { start == record_start(bits, shape, i * interval) }
 }
 
+// Whether a record, if it's step bits, has just one step across for each current.
+pub spec fn has_a_step_for_each(bits: [u8], shape: Shape, at: Int) -> Bool {
+  tag_at(bits, at) != 7 or stream.ones(bits, at + 3, record_end(bits, shape, at)) == shape.currents
+}
+
 // Whether a heading's record is well formed, and leaves a staircase that's within the grid.
 pub spec fn is_valid_record(bits: [u8], shape: Shape, interval: Int, heading: Int) -> Bool {
   at = record_start(bits, shape, heading)
-  is_well_formed = if tag_at(bits, at) == 7 {
-    stream.ones(bits, at + 3, record_end(bits, shape, at)) == shape.currents
-  } else {
-    interval > 0 and heading % interval != 0 and count_at(bits, shape, at) <= shape.currents
-  }
-
+  may_be_patch = interval > 0 and heading % interval != 0
+  is_well_formed = has_a_step_for_each(bits, shape, at)
+    and (tag_at(bits, at) == 7 or (may_be_patch and count_at(bits, shape, at) <= shape.currents))
   is_well_formed and every current in 0..shape.currents {
     ceiling = if current == 0 { shape.winds } else { height_in(bits, shape, heading, current - 1) }
     0 <= height_in(bits, shape, heading, current) <= min(ceiling, shape.winds)
@@ -104,8 +106,4 @@ pub spec fn has_valid_records(bits: [u8], shape: Shape, interval: Int, headings:
 pub spec fn is_chain(bits: [u8], shape: Shape, interval: Int, headings: Int) -> Bool {
   has_valid_records(bits, shape, interval, headings)
     and stream.ends_at(bits, record_start(bits, shape, headings))
-}
-
-pub spec fn has_a_step_for_each(bits: [u8], shape: Shape, at: Int) -> Bool {
-  tag_at(bits, at) != 7 or stream.ones(bits, at + 3, record_end(bits, shape, at)) == shape.currents
 }

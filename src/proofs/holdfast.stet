@@ -1,0 +1,64 @@
+// What the proofs in holdfast.stet need on the way to its claims.
+
+part of holdfast
+
+// Whether a writer has been given one wave height's staircases, for the first `headings` headings.
+spec fn has_written(
+  writer: chain.Writer,
+  shape: Shape,
+  results: Table,
+  wave: Int,
+  headings: Int,
+) -> Bool {
+  writer.shape == shape
+    and writer.pushed.size == headings
+    and every heading, stairs in writer.pushed {
+      every current, height in stairs {
+        boundary.is_height(results, heading, current, wave, height)
+      }
+    }
+}
+
+spec fn is_limited_by(results: Table, from: Int, to: Int, weather: Weather, height: Int) -> Bool {
+  0 <= height <= results.grid.winds.size and every wind: F64 {
+    both_allow(results, from, to, weather, wind)
+      == (height > 0 and wind <= results.grid.winds[height - 1])
+  }
+}
+
+// Whether these are just the headings before `end` that are above the wind's level, with their
+// heights.
+spec fn are_above(found: [(Size, Size)], stored: Chain, levels: grids.Levels, end: Int) -> Bool {
+  (every item in found {
+    item.0 < end and levels.wind < item.1 == stored.height(item.0, levels.current)
+  })
+    and every heading in 0..end {
+      if levels.wind < stored.height(heading, levels.current) {
+        found.any(item => item.0 == heading)
+      }
+    }
+}
+
+// The extra wind never reaches past the limit, and is the whole difference unless that would.
+spec fn is_margin(shown: Margin, winds: [F64], height: Int, wind: F64) -> Bool {
+  if not (0 < height <= winds.size) { return false }
+  limit = winds[height - 1]
+  identical(shown.wind_limit, limit)
+    and shown.is_top_of_grid == (height == winds.size)
+    and wind + shown.extra_wind <= limit
+    and if wind + (limit - wind) <= limit { identical(shown.extra_wind, limit - wind) }
+}
+
+// A stored height says just which winds the table allows at its heading.
+proof fn heights_decide(chains: [Chain], results: Table, weather: Weather, levels: grids.Levels) {
+  require are_boundary(chains, results), levels.wave < chains.size
+  require grids.is_rounded_up(results.grid.currents, weather.current, levels.current)
+  require grids.is_rounded_up(results.grid.waves, weather.wave, levels.wave)
+
+  spec stored = chains[levels.wave]
+  claim every heading in 0..results.grid.headings.size {
+    is_limited_by(results, heading, heading, weather, stored.height(heading, levels.current))
+  } by {
+    rules.height_decides(results, heading, weather, levels, stored.height(heading, levels.current))
+  }
+}

@@ -1,0 +1,70 @@
+// The terms in which holdfast.stet makes its claims. They rest on rules.stet.
+
+part of holdfast
+
+pub spec fn Index.has_case(self, failure_case: Str) -> Bool { @cases.has(failure_case) }
+
+// Whether the bits of a failure case hold exactly the boundary of this table. `add` makes it so,
+// and each answer is claimed to be right for any such table.
+pub spec fn Index.stores(self, failure_case: Str, results: Table) -> Bool {
+  results.grid == @grid
+    and @cases.get(failure_case) is some(chains)
+    and are_boundary(chains, results)
+}
+
+spec fn are_boundary(chains: [Chain], results: Table) -> Bool {
+  every wave, stored in chains {
+    every heading in 0..results.grid.headings.size {
+      every current in 0..results.grid.currents.size {
+        boundary.is_height(results, heading, current, wave, stored.height(heading, current))
+      }
+    }
+  }
+}
+
+pub spec fn Index.is_same_as(self, other: Index) -> Bool {
+  format.are_same((@grid, @fresh_interval, @cases), (other.grid, other.fresh_interval, other.cases))
+}
+
+// Whether the table allows a wind at two headings, in the current and waves of this weather.
+spec fn both_allow(results: Table, from: Int, to: Int, weather: Weather, wind: F64) -> Bool {
+  allows(results, from, wind, weather.current, weather.wave)
+    and allows(results, to, wind, weather.current, weather.wave)
+}
+
+// Whether the table allows this weather, and the margin is right for it. Each wind up to the limit
+// is allowed, and none above it. The extra wind is all that's left, short of rounding past it.
+spec fn holds_with(results: Table, from: Int, to: Int, weather: Weather, shown: Margin) -> Bool {
+  (wind, limit, winds) = (weather.wind, shown.wind_limit, results.grid.winds)
+  wind <= limit
+    and (every other: F64 {
+      both_allow(results, from, to, weather, other) == (other <= limit)
+    })
+    and shown.is_top_of_grid == (limit == winds[winds.size - 1])
+    and wind + shown.extra_wind <= limit
+    and if wind + (limit - wind) <= limit { identical(shown.extra_wind, limit - wind) }
+}
+
+// Whether each choice holds with its margin, and no heading that holds is left out.
+spec fn are_all_that_hold(choices: [Choice], results: Table, weather: Weather) -> Bool {
+  (every choice in choices {
+    any at, heading in results.grid.headings {
+      choice.heading == heading and holds_with(results, at, at, weather, choice.margin)
+    }
+  })
+    and every at, heading in results.grid.headings {
+      if allows(results, at, weather.wind, weather.current, weather.wave) {
+        any choice in choices { choice.heading == heading }
+      }
+    }
+}
+
+spec fn is_best_first(choices: [Choice]) -> Bool {
+  every j, later in choices {
+    every earlier in choices[..j] {
+      earlier.margin.wind_limit > later.margin.wind_limit
+        or (earlier.margin.wind_limit == later.margin.wind_limit
+          and earlier.heading < later.heading)
+    }
+  }
+}
