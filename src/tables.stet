@@ -147,14 +147,6 @@ inline fn set_bit(edit bits: [u8], position: Size, value: Bool) {
 proof fn cells_are_apart(grid: Grid, a: Cell, b: Cell) {
   require grid.has(a), grid.has(b), a != b
   claim position_of(grid, a) != position_of(grid, b)
-
-  (waves, currents) = (grid.waves.size, grid.currents.size)
-  digits_are_unique(a.heading, a.wave, b.heading, b.wave, waves)
-}
-
-proof fn digits_are_unique(high_a: Int, low_a: Int, high_b: Int, low_b: Int, base: Int) {
-  require 0 <= low_a < base, 0 <= low_b < base
-  claim if high_a * base + low_a == high_b * base + low_b { high_a == high_b and low_a == low_b }
 }
 
 pub fn Table.passes(self, cell: Cell) -> Bool {
