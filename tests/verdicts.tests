@@ -2,6 +2,7 @@ import holdfast {
   BadCase, BadReading, Cell, Choice, Grid, Index, Margin, StrayPass, Table, UnknownCase, Verdict,
   Weather,
 }
+import math { pi }
 import random
 import /src/helpers { grid_of, rough_table }
 import ./plain
@@ -100,6 +101,14 @@ test "a table is refused if any one axis differs, by a value or in length" {
   other = Table.new(Grid.new(axes[0], axes[1], axes[2], axes[3]))
   expect index.add("other", other, _ => {}) fails BadCase.other_grid("other")
   expect index.failure_cases() == ["intact"]
+}
+
+// The stern is pi as a 32-bit float, which is 180.000005°.
+test "a half table from 32-bit radians approves nothing on the other side" {
+  headings = [0.0, F64(F32(pi / 2.0)).to_degrees(), F64(F32(pi)).to_degrees()]
+  index = index_of(Table.filled_by(Grid.new(headings, [10.0], [0.0], [0.0]), (_, _) => true))
+  expect index.verdict("intact", 100.0, calm) is :holds(_)
+  expect index.verdict("intact", 270.0, calm) == :not_simulated
 }
 
 test "the wind plus its margin still holds, though decimals round" {
