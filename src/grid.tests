@@ -71,3 +71,32 @@ test "a half circle has no neighbors, though its decimals round" {
     expect around([head, head + 90.0, stern], stern + 90.0) is none
   }
 }
+
+// The ways that a simulator may have kept its headings, before they became 64-bit degrees.
+type Storage = degrees_32 | radians_32 | radians_64 | degrees_text(Places) | radians_text(Places)
+type Places = Int where 3 <= it <= 9
+type Hundredths = Int where 0 <= it < 36_000
+
+fn stored(degrees: F64, storage: Storage) -> F64 {
+  read_back = match storage {
+    :degrees_32 => F64(F32(degrees))
+    :radians_32 => F64(F32(degrees).to_radians()).to_degrees()
+    :radians_64 => degrees.to_radians().to_degrees()
+    :degrees_text(places) => degrees.round_to(places)
+    :radians_text(places) => degrees.to_radians().round_to(places).to_degrees()
+  }
+
+  read_back.floor_mod(360.0)
+}
+
+test "a half table covers just its own side, however it was stored" (
+  start: Hundredths,
+  storage: Storage,
+) {
+  head = F64(start) / 100.0
+  headings = [0.0, 60.0, 120.0, 180.0].map(turn => stored(head + turn, storage)).sorted()
+  for turn in 1..180 {
+    expect around(headings, head + F64(turn)) is not none
+    expect around(headings, head - F64(turn)) is none
+  }
+}
