@@ -23,6 +23,6 @@
 ## Other rules that a user would notice
 - A heading outside 0° to 360° is wrapped in floating point, so it may land a hair beside a grid
   heading, and then needs both neighbors to pass.
-- A gap between headings that's within a billionth of a degree of 180° counts as 180°, since
-  decimals such as 0.4 and 180.4 round.
+- A gap between headings of 179.95° or more counts as 180°, since the ends of a half table may have
+  been rounded, to 32 bits or to three places of radians.
 - Weather beyond the grid is `:not_simulated`, even if milder weather already fails.

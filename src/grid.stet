@@ -184,8 +184,9 @@ spec fn is_beyond(values: [F64], reading: F64) -> Bool {
   every value in values { value < reading }
 }
 
-// Headings that are written 180° apart, such as 0.4 and 180.4, can be a hair closer as floats.
-const half_circle = 179.999_999_999
+// A gap that rounds to 180.0° is half a circle. The ends of a half table come out a little closer
+// than 180° if they were kept in 32 bits, or as radians to three places.
+const half_circle = 179.95
 
 // Returns the positions of the simulated headings on either side of a heading, going around the
 // circle. They're the same if the heading is on the grid. It returns none if they're half a circle
@@ -230,7 +231,7 @@ spec fn next_heading(headings: [F64], from: Int) -> Int {
 spec fn is_in_wide_gap(headings: [F64], from: Int, to: Int, heading: F64) -> Bool {
   if not is_between(headings, from, to, heading) or heading == headings[from] { return false }
   end = if to > from { headings[to] } else { headings[to] + 360.0 }
-  not (end - headings[from] < 179.999_999_999)
+  not (end - headings[from] < 179.95)
 }
 
 // Whether a heading is on one grid value, or else between two that are adjacent on the circle.
