@@ -47,3 +47,16 @@ test "every table of twelve cells" {
     expect_spec_is_followed(Table.from_bits(grid, [u8(bits % 256), u8(bits / 256)]))
   }
 }
+
+test "one failure can be behind the stray passes of 100,000 currents" {
+  grid = grid_of(headings: 1, winds: 2, currents: 100_000, waves: 1)
+  failure = Cell { heading: 0, wind: 1, current: 0, wave: 0 }
+  var results = Table.filled_by(grid, (_, _) => true), strays = 0
+  results.set(failure, false)
+  each_stray_pass(results, 0, staircases_at(results, 0), stray => {
+    expect stray.milder_failure == failure
+    strays += 1
+  })
+
+  expect strays == 99_999
+}
