@@ -149,13 +149,30 @@ pub fn each_stray_pass<E>(
 
   claim if succeeds { has_told_each(results, heading, results.grid.waves.size, 0) }
 
+  // For each current, this has the failure that holds its step down, at the latest wave height.
+  var causes =
+    List.filled(results.grid.currents.size, Cell { heading, wind: 0, current: 0, wave: 0 })
   for wave, stairs in staircases {
     invariant has_told_each(results, heading, wave, 0)
+    invariant are_causes(causes, results, heading, staircases, wave, 0)
 
     for current, height in stairs {
       invariant has_told_each(results, heading, wave, current)
+      invariant are_causes(causes, results, heading, staircases, wave, current)
 
-      each_above(results, staircases, Cell { heading, wind: height, current, wave }, report)
+      if height == results.grid.winds.size { continue }
+
+      // If the cell just above a step passed, then the step's height came from the milder current,
+      // or else from the milder wave, whose cause is already in place.
+      edge = Cell { heading, wind: height, current, wave }
+      proof height_has_a_source(results, staircases, edge)
+      if not results.passes(edge) {
+        causes[current] = edge
+      } else if current > 0 and stairs[current - 1] == height {
+        causes[current] = causes[current - 1]
+      }
+
+      each_above(results, edge, causes[current], report)
     }
   }
 }
@@ -169,11 +186,43 @@ spec fn has_told_each(results: Table, heading: Int, wave: Int, current: Int) -> 
   }
 }
 
+// Whether each cause is a failure just above its step, in the same or milder weather. The steps are
+// this wave's for the first `done` currents, and the previous wave's for the rest.
+spec fn are_causes(
+  causes: [Cell],
+  results: Table,
+  heading: Int,
+  staircases: [Staircase],
+  wave: Int,
+  done: Int,
+) -> Bool {
+  causes.size == results.grid.currents.size and every current, cause in causes {
+    latest = if current < done { wave } else { wave - 1 }
+    if latest >= 0 and staircases[latest][current] < results.grid.winds.size {
+      not results.has_pass(heading, cause.wind, cause.current, cause.wave)
+        and cause.heading == heading
+        and cause.wind == staircases[latest][current]
+        and cause.current <= current
+        and cause.wave <= latest
+    }
+  }
+}
+
+// If the cell just above a step passed, then one of its two milder neighbors has the same height.
+proof fn height_has_a_source(results: Table, staircases: [Staircase], edge: Cell) {
+  require results.grid.has(edge), is_boundary(results, edge.heading, staircases)
+  require edge.wind == staircases[edge.wave][edge.current]
+  claim if results.has_pass(edge.heading, edge.wind, edge.current, edge.wave) {
+    (edge.current > 0 and staircases[edge.wave][edge.current - 1] == edge.wind)
+      or (edge.wave > 0 and staircases[edge.wave - 1][edge.current] == edge.wind)
+  }
+}
+
 // Reports the passes in one row of winds, from the cell just above its staircase upward.
 inline fn each_above<E>(
   results: Table,
-  staircases: [Staircase],
   edge: Cell,
+  milder_failure: Cell,
   report: fn(StrayPass) fails E,
 ) fails E {
   claim if succeeds {
@@ -183,12 +232,7 @@ inline fn each_above<E>(
   }
 
   winds = results.grid.winds.size
-  if edge.wind == winds { return }
-  first = find_wind(results, edge, passes: true)
-  if first == winds { return }
-
-  milder_failure = failure_behind(results, staircases, edge)
-  for wind in first..winds {
+  for wind in find_wind(results, edge, passes: true)..winds {
     invariant every other: Cell {
       was_told(other) == passes_between(results, other, edge, wind)
     }
@@ -226,25 +270,4 @@ pub spec fn is_explained(results: Table, stray: StrayPass) -> Bool {
     and failure.wind <= cell.wind
     and failure.current <= cell.current
     and failure.wave <= cell.wave
-}
-
-// Follows the boundary toward milder weather, from a cell just above it to the failure that put it
-// there. If such a cell passed, then its height came from one of its two milder neighbors.
-fn failure_behind(results: Table, staircases: [Staircase], edge: Cell) -> Cell {
-  claim not results.has_pass(result.heading, result.wind, result.current, result.wave)
-  claim result.heading == edge.heading and result.wind == edge.wind
-  claim result.current <= edge.current and result.wave <= edge.wave
-
-  var cell = edge
-  while results.passes(cell) {
-    decreases cell.current + cell.wave
-
-    if cell.current > 0 and staircases[cell.wave][cell.current - 1] == edge.wind {
-      cell.current -= 1
-    } else {
-      cell.wave -= 1
-    }
-  }
-
-  cell
 }
