@@ -69,6 +69,7 @@ pub type Index {
 // A longer interval between fresh starts makes the index smaller, and a verdict slower.
 pub fn Index.new(take grid: Grid, fresh_interval: FreshInterval = 16) -> Index {
   claim identical(result.grid, grid) and every name: Text { not result.has_case(name) }
+  claim result.fresh_interval == fresh_interval
 
   Index { grid, fresh_interval, cases: Map() }
 }
@@ -96,6 +97,7 @@ pub fn Index.add<E>(edit self, failure_case: Str, results: Table, report: fn(Str
 
   // The table's boundary is stored, and the other failure cases are left alone.
   claim if succeeds { @stores(failure_case, results) }
+  claim @fresh_interval == old @fresh_interval
   claim identical(@grid, old @grid) and every other: Text {
     other == failure_case or identical(@cases.get(other), (old @cases).get(other))
   }

@@ -23,6 +23,21 @@ test "the format, worked by hand" {
   expect codec.hex(index.to_bytes()) == expected.replace(" ", "")
 }
 
+// Each heading has the same staircase, which takes 16 bits as a fresh start and 4 as a patch.
+test "fresh starts come as often as was asked" {
+  (interval, fresh_starts) = each((1, 256), (2, 128), (16, 16), (255, 2))
+  grid = grid_of(headings: 256, winds: 12, currents: 1, waves: 1)
+  var index = Index.new(grid, interval)
+  index.add("", Table.new(grid), stray => fail stray)
+
+  saved = index.to_bytes()
+  chain_size = (16 * fresh_starts + 4 * (256 - fresh_starts)) / 8
+  expect saved[5] == interval
+
+  // The case also takes a byte for its name's length, and two for its chain's.
+  expect saved.size == Index.new(grid).to_bytes().size + 3 + chain_size
+}
+
 test "a loaded index gives the same answers" (seed: u32) {
   index = sample(seed)
   loaded = Index.from_bytes(index.to_bytes())
