@@ -97,6 +97,10 @@ pub fn Index.add<E>(edit self, failure_case: Str, results: Table, report: fn(Str
 
   // The table's boundary is stored, and the other failure cases are left alone.
   claim if succeeds { @stores(failure_case, results) }
+  claim if succeeds {
+    @failure_cases() == (old self).failure_cases() + [failure_case]
+  }
+
   claim @fresh_interval == old @fresh_interval
   claim identical(@grid, old @grid) and every other: Text {
     other == failure_case or identical(@cases.get(other), (old @cases).get(other))
@@ -156,13 +160,18 @@ pub proof fn saved_index_loads(index: Index) {
 }
 
 // Returns the names in the order that they were added.
-pub fn Index.failure_cases(self) -> List<Text> { @cases.keys() }
+pub fn Index.failure_cases(self) -> List<Text> {
+  claim every name: Text { result.has(name) == @has_case(name) }
+
+  @cases.keys()
+}
 
 // Says whether the ship holds its position, and with what margin. Weather between grid values is
 // rounded up, and a heading between two of the grid's gets the worse of their answers.
 pub fn Index.verdict(self, failure_case: Str, heading: F64, weather: Weather) -> Verdict
     fails UnknownCase | BadReading {
   claim never panics except [spare_wind]
+  claim terminates
   claim succeeds == (@has_case(failure_case) and heading.is_finite() and grids.is_readable(weather))
   claim if succeeds {
     (result is :not_simulated)
@@ -207,6 +216,7 @@ pub fn Index.verdict(self, failure_case: Str, heading: F64, weather: Weather) ->
 pub fn Index.best_headings(self, failure_case: Str, weather: Weather) -> List<Choice>?
     fails UnknownCase | BadReading {
   claim never panics except [spare_wind]
+  claim terminates
   claim succeeds == (@has_case(failure_case) and grids.is_readable(weather))
   claim if succeeds { (result is none) == @grid.is_exceeded_by(weather) }
   claim if succeeds and result is some(choices) { is_best_first(choices) }
