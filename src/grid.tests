@@ -100,3 +100,18 @@ test "a half table covers just its own side, however it was stored" (
     expect around(headings, head - F64(turn)) is none
   }
 }
+
+type Turns = Int where -(1 << 40) <= it <= 1 << 40
+
+// Quarters of a degree are exact as floats, so wrapping has nothing to round.
+test "whole turns don't change a heading's neighbors" (quarters: u16, turns: Turns) {
+  headings = [10.0, 130.0, 250.0]
+  heading = F64(quarters % 1440) / 4.0
+  expect around(headings, heading + 360.0 * F64(turns)) == around(headings, heading)
+}
+
+// The claim on headings_around says nothing unless this holds.
+test "any finite heading wraps onto the circle" (bits: u64) {
+  heading = F64.from_bits(bits)
+  if heading.is_finite() { expect 0.0 <= heading.floor_mod(360.0) < 360.0 }
+}
