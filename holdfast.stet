@@ -142,7 +142,11 @@ pub fn Index.add<E>(edit self, failure_case: Str, results: Table, report: fn(Str
   @cases[failure_case] = chains
 }
 
-pub fn Index.to_bytes(self) -> List<u8> { format.encode(@grid, @fresh_interval, @cases) }
+pub fn Index.to_bytes(self) -> List<u8> {
+  claim never panics
+
+  format.encode(@grid, @fresh_interval, @cases)
+}
 
 // Loads what to_bytes wrote. It checks every staircase, and keeps them in their coded form.
 pub fn Index.from_bytes(bytes: [u8]) -> Index fails Unreadable {

@@ -5,6 +5,7 @@ import ./grid { Cell, Grid, Weather }
 import ./stream
 
 pub type Table { pub readonly grid: Grid, bits: List<u8> }
+  claim @bits.size == @grid.cell_count().ceil_div(8)
 
 // Whether the simulator's run passed, at these positions on the grid's axes.
 pub spec fn Table.has_pass(self, heading: Int, wind: Int, current: Int, wave: Int) -> Bool {
