@@ -1,6 +1,9 @@
 import random
 
 fn chain_of(winds: Size, interval: FreshInterval, staircases: List<List<Size>>) -> Chain {
+  require staircases.all(heights => heights.all(height => height <= winds))
+  require staircases.all(heights => heights.reversed().is_sorted())
+
   var writer = Writer.new(Shape { winds, currents: staircases[0].size }, interval)
   for heights in staircases { writer.push(heights) }
   writer.finish()
