@@ -4,6 +4,11 @@
 - **Headings between grid values.** The spec rounds weather toward the harsher case, but no heading
   is always harsher than another. For now, the headings on both sides have to pass. A gap of 180° or
   more counts as not simulated, so a table of 0° to 180° approves nothing on the other side.
+- **How wide a gap between headings can be trusted?** A ship can fail between two headings that
+  pass. For the demo's weakened ship in random weather, its force balance contradicts none of
+  219,000 approvals with headings 15° apart, 12 of 142,000 at 90°, and 186 of 148,000 at 120°. For
+  now, any gap under half a circle is bridged, so a table of 0° to 190° approves 270° from its two
+  ends. The alternative is a widest gap, such as 30°, beyond which the answer is `:not_simulated`.
 - **Are failure cases ordered?** Losing one more thruster shouldn't help either, but the spec speaks
   only of weather. For now, each case is a name, and is never compared with another.
 - **Which neighbor?** Staircases nest as the waves rise, but each is coded against the previous
