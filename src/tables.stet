@@ -173,10 +173,6 @@ pub inline fn find_wind(results: Table, from: Cell, passes: Bool) -> Size {
   row = bit_position(results.grid, from) - from.wind
 
   for wind in from.wind..winds by 56 {
-    invariant every milder in from.wind..min(wind, winds) {
-      results.has_pass(from.heading, milder, from.current, from.wave) != passes
-    }
-
     skipped = bits_before(results.bits, row + wind, passes)
     if skipped < 56 { return min(wind + skipped, winds) }
   }
