@@ -41,11 +41,13 @@ fn around(headings: [F64], heading: F64) -> (Size, Size)? {
   headings_around(with_headings(headings), heading)
 }
 
+// These are 10°, 40° and so on to 340°.
+const all_around: List<F64> = List.filled_by(12, i => 10.0 + 30.0 * F64(i))
+
 test "a heading lies between its neighbors, around the circle" {
-  headings = [10.0, 130.0, 250.0]
-  expect around(headings, each(130.0, 490.0, -230.0)) == (1, 1)
-  expect around(headings, 130.1) == (1, 2)
-  expect around(headings, each(251.0, 360.0, 0.0, 9.0, -1e-20)) == (2, 0)
+  expect around(all_around, each(130.0, 490.0, -230.0)) == (4, 4)
+  expect around(all_around, 130.1) == (4, 5)
+  expect around(all_around, each(341.0, 360.0, 0.0, 9.0, -1e-20)) == (11, 0)
 }
 
 test "any gap under half a circle has neighbors, wherever it lies" {
@@ -94,7 +96,7 @@ test "a half table covers just its own side, however it was stored" (
   storage: Storage,
 ) {
   head = F64(start) / 100.0
-  headings = [0.0, 60.0, 120.0, 180.0].map(turn => stored(head + turn, storage)).sorted()
+  headings = List.filled_by(7, i => stored(head + 30.0 * F64(i), storage)).sorted()
   for turn in 1..180 {
     expect around(headings, head + F64(turn)) is not none
     expect around(headings, head - F64(turn)) is none
@@ -105,9 +107,9 @@ type Turns = Int where -(1 << 40) <= it <= 1 << 40
 
 // Quarters of a degree are exact as floats, so wrapping has nothing to round.
 test "whole turns don't change a heading's neighbors" (quarters: u16, turns: Turns) {
-  headings = [10.0, 130.0, 250.0]
   heading = F64(quarters % 1440) / 4.0
-  expect around(headings, heading + 360.0 * F64(turns)) == around(headings, heading)
+  neighbors = around(all_around, heading) else panic("the headings are close enough")
+  expect around(all_around, heading + 360.0 * F64(turns)) == neighbors
 }
 
 // The claim on headings_around says nothing unless this holds.

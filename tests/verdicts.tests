@@ -7,9 +7,12 @@ import random
 import /src/helpers { grid_of, rough_table }
 import ./plain
 
-// Head or stern to the weather, this ship holds a load of 30. On the beam, it holds 20.
-fn small_table() -> Table {
-  grid = Grid.new([0.0, 90.0, 180.0, 270.0], [5.0, 10.0, 20.0, 30.0], [0.0, 1.0], [0.0, 2.0])
+fn spaced(count: Size, step: F64) -> List<F64> { List.filled_by(count, i => F64(i) * step) }
+
+// Head or stern to the weather, this ship holds a load of 30. At any other heading, it holds 20.
+fn small_table(count: Size = 4) -> Table {
+  headings = spaced(count, 360.0 / F64(count))
+  grid = Grid.new(headings, [5.0, 10.0, 20.0, 30.0], [0.0, 1.0], [0.0, 2.0])
   Table.filled_by(grid, (heading, weather) => {
     load = weather.wind + 10.0 * weather.current + 5.0 * weather.wave
     load <= if heading == 0.0 or heading == 180.0 { 30.0 } else { 20.0 }
@@ -23,7 +26,7 @@ fn index_of(results: Table) -> Index {
 }
 
 fn judged(heading: F64, wind: F64, current: F64, wave: F64) -> Verdict {
-  index_of(small_table()).verdict("intact", heading, Weather { wind, current, wave })
+  index_of(small_table(count: 12)).verdict("intact", heading, Weather { wind, current, wave })
 }
 
 fn holds(extra_wind: F64, wind_limit: F64) -> Verdict {
@@ -105,7 +108,7 @@ test "a table is refused if any one axis differs, by a value or in length" {
 
 // The stern is pi as a 32-bit float, which is 180.000005°.
 test "a half table from 32-bit radians approves nothing on the other side" {
-  headings = [0.0, F64(F32(pi / 2.0)).to_degrees(), F64(F32(pi)).to_degrees()]
+  headings = spaced(7, pi / 6.0).map(radians => F64(F32(radians)).to_degrees())
   index = index_of(Table.filled_by(Grid.new(headings, [10.0], [0.0], [0.0]), (_, _) => true))
   expect index.verdict("intact", 100.0, calm) is :holds(_)
   expect index.verdict("intact", 270.0, calm) == :not_simulated
@@ -144,20 +147,26 @@ fn some_weather(grid: Grid, edit rng: random.Rng) -> Weather {
 }
 
 test "verdicts match the plain version" (seed: u32, headings: Few, interval: Few, flips: Flips) {
-  results = rough_table(grid_of(headings, winds: 12, currents: 4, waves: 3), seed, flips)
-  expect_plain_verdicts(results, interval, seed)
+  // It takes twelve headings to bring them within 30° of each other.
+  for count in [headings, 11 + headings] {
+    results = rough_table(grid_of(count, winds: 12, currents: 4, waves: 3), seed, flips)
+    expect_plain_verdicts(results, interval, seed)
+  }
 }
 
-// Each bit of `chosen` puts one heading on the grid, so there are gaps of every size.
+// Each bit of `chosen` puts a heading on the grid, so there are gaps of every size. They're
+// multiples of 45°, and then of 9°, with the pattern repeated to fill the circle.
 test "uneven headings match the plain version" (seed: u32, chosen: u8) {
-  var headings: List<F64> = [20.0]
-  for i in 1..8 {
-    if (chosen >> i) & 1 == 1 { headings.push(20.0 + 45.0 * F64(i)) }
-  }
+  for repeats in [1, 5] {
+    var headings = List<F64>()
+    for i in 0..8 * repeats {
+      is_chosen = ((chosen | 1) >> (i % 8)) & 1 == 1
+      if is_chosen { headings.push((20.0 + 45.0 * F64(i)) / F64(repeats)) }
+    }
 
-  winds = List.filled_by(12, i => F64(i))
-  results = rough_table(Grid.new(headings, winds, [0.0, 0.3, 2.0], [0.5, 1.0]), seed, flips: 3)
-  expect_plain_verdicts(results, interval: 3, seed: seed)
+    grid = Grid.new(headings, spaced(12, 1.0), [0.0, 0.3, 2.0], [0.5, 1.0])
+    expect_plain_verdicts(rough_table(grid, seed, flips: 3), interval: 3, seed: seed)
+  }
 }
 
 // A row of winds or a staircase is longer than one load here, and a patch's count is wider.
