@@ -59,6 +59,30 @@ pub fn no_failure_is_approved(
   display.verdict(name, heading, weather)
 }
 
+// The ship is only said to hold at a heading that was simulated, or between two that are less than
+// 30.05° apart.
+pub fn no_distant_heading_is_approved(
+  index: Index,
+  name: Str,
+  heading: F64,
+  weather: Weather,
+) -> Verdict {
+  spec runs = index.grid.headings
+  claim if succeeds and result is :holds(_) and 0.0 <= heading < 360.0 {
+    any from in runs {
+      any to in runs {
+        if from <= to {
+          from <= heading <= to and to - from < 30.05
+        } else {
+          (from <= heading or heading <= to) and to + 360.0 - from < 30.05
+        }
+      }
+    }
+  }
+
+  index.verdict(name, heading, weather)
+}
+
 // No heading is recommended at which a run failed, even if the wind rises by its margin.
 pub fn no_failure_is_recommended(
   index: Index,
