@@ -1,18 +1,7 @@
 # Notes
 
 ## Open questions about the spec
-- **Headings between grid values.** The spec rounds weather toward the harsher case, but no heading
-  is always harsher than another. For now, the headings on both sides have to pass. A gap of 180° or
-  more counts as not simulated, so a table of 0° to 180° approves nothing on the other side.
-- **How wide a gap between headings can be trusted?** A ship can fail between two headings that
-  pass. For the demo's weakened ship in random weather, its force balance contradicts none of
-  219,000 approvals with headings 15° apart, 12 of 142,000 at 90°, and 186 of 148,000 at 120°. For
-  now, any gap under half a circle is bridged, so a table of 0° to 190° approves 270° from its two
-  ends. The alternative is a widest gap, such as 30°, beyond which the answer is `:not_simulated`.
-- **Are failure cases ordered?** Losing one more thruster shouldn't help either, but the spec speaks
-  only of weather. For now, each case is a name, and is never compared with another.
-- **Which neighbor?** Staircases nest as the waves rise, but each is coded against the previous
-  heading's. That is the order in which a display reads them.
+None.
 
 ## Rules that must always hold
 1. I'm never told that the ship holds where the table says that it fails, in that weather or in any
@@ -24,10 +13,15 @@
 5. Every pass that's turned into a failure is reported to me once, and nothing else is.
 6. The best headings are just those that hold, with the most margin first.
 7. A saved index gives the same answers when I load it, and a damaged one is refused.
+8. I'm never told that the ship holds at a heading, unless it's on the grid, or between two grid
+   headings less than 30.05° apart that both allow it.
+9. A heading on the grid is answered from its own runs, however far away its neighbors are. One in
+   a gap under 30.05° gets the worse of its two neighbors' answers.
 
 ## Other rules that a user would notice
 - A heading outside 0° to 360° is wrapped in floating point, so it may land a hair beside a grid
-  heading, and then needs both neighbors to pass.
-- A gap between headings of 179.95° or more counts as 180°, since the ends of a half table may have
-  been rounded, to 32 bits or to three places of radians.
+  heading. It then needs both neighbors to pass, and in a wide gap it's `:not_simulated`.
+- A gap is measured between the headings as floats, so one that's written as exactly 30.05° can
+  fall on either side of the limit. 0° to 30.05° is too wide, but 10° to 40.05° is a hair under.
+- Failure cases aren't ordered. Each is a name, and is never compared with another.
 - Weather beyond the grid is `:not_simulated`, even if milder weather already fails.

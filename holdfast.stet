@@ -25,7 +25,8 @@ pub type Unreadable = format.Unreadable
 pub type Weather = grids.Weather
 pub type WrongSize = tables.WrongSize
 
-// Only :holds is an approval. :not_simulated means that the question lies outside the grid.
+// Only :holds is an approval. :not_simulated means that the weather is beyond the grid, or that the
+// heading is in too wide a gap.
 pub type Verdict = holds(Margin) | loses_position | not_simulated
 
 pub data Margin {
@@ -171,7 +172,8 @@ pub fn Index.failure_cases(self) -> List<Text> {
 }
 
 // Says whether the ship holds its position, and with what margin. Weather between grid values is
-// rounded up, and a heading between two of the grid's gets the worse of their answers.
+// rounded up, and a heading between two of the grid's gets the worse of their answers. If those two
+// are 30.05° or more apart, it's :not_simulated.
 pub fn Index.verdict(self, failure_case: Str, heading: F64, weather: Weather) -> Verdict
     fails UnknownCase | BadReading {
   claim never panics except [spare_wind]

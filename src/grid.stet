@@ -184,13 +184,13 @@ spec fn is_beyond(values: [F64], reading: F64) -> Bool {
   every value in values { value < reading }
 }
 
-// A gap that rounds to 180.0° is half a circle. The ends of a half table come out a little closer
-// than 180° if they were kept in 32 bits, or as radians to three places.
-const half_circle = 179.95
+// Two runs only speak for the headings between them if they're at most 30° apart. The extra 0.05°
+// lets a 30° grid through when its headings were rounded.
+const wide_gap = 30.05
 
 // Returns the positions of the simulated headings on either side of a heading, going around the
-// circle. They're the same if the heading is on the grid. It returns none if they're half a circle
-// or more apart, since head and stern weather say nothing about the beam.
+// circle. They're the same if the heading is on the grid. It returns none if they're 30.05° or more
+// apart.
 pub fn headings_around(grid: Grid, heading: F64) -> (Size, Size)? fails BadReading {
   claim succeeds == heading.is_finite()
 
@@ -213,9 +213,9 @@ pub fn headings_around(grid: Grid, heading: F64) -> (Size, Size)? fails BadReadi
   after = headings.partition_point(value => value <= degrees)
   if after > 0 and headings[after - 1] == degrees { return (after - 1, after - 1) }
   if 0 < after <= last {
-    if headings[after] - headings[after - 1] < half_circle { (after - 1, after) } else { none }
+    if headings[after] - headings[after - 1] < wide_gap { (after - 1, after) } else { none }
   } else {
-    if headings[0] + 360.0 - headings[last] < half_circle { (last, 0) } else { none }
+    if headings[0] + 360.0 - headings[last] < wide_gap { (last, 0) } else { none }
   }
 }
 
@@ -227,11 +227,11 @@ spec fn next_heading(headings: [F64], from: Int) -> Int {
   if from == headings.size - 1 { 0 } else { from + 1 }
 }
 
-// Whether a heading is off the grid, between two values that are half a circle or more apart.
+// Whether a heading is off the grid, between two values that are 30.05° or more apart.
 spec fn is_in_wide_gap(headings: [F64], from: Int, to: Int, heading: F64) -> Bool {
   if not is_between(headings, from, to, heading) or heading == headings[from] { return false }
   end = if to > from { headings[to] } else { headings[to] + 360.0 }
-  not (end - headings[from] < 179.95)
+  not (end - headings[from] < 30.05)
 }
 
 // Whether a heading is on one grid value, or else between two that are adjacent on the circle.

@@ -16,7 +16,7 @@ pub fn answer(results: Table, heading: F64, weather: Weather) -> Answer {
   to_port = grid.headings.map(value => turn(value, heading))
   to_starboard = grid.headings.map(value => turn(heading, value))
   sides = [nearest(to_port), nearest(to_starboard)]
-  if to_port[sides[0]] + to_starboard[sides[1]] >= 179.95 { return :not_simulated }
+  if to_port[sides[0]] + to_starboard[sides[1]] >= 30.05 { return :not_simulated }
 
   for level in reverse wind..grid.winds.size {
     if sides.all(side => is_trusted(results, Cell { heading: side, wind: level, current, wave })) {

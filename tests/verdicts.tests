@@ -155,9 +155,9 @@ test "verdicts match the plain version" (seed: u32, headings: Few, interval: Few
 }
 
 // Each bit of `chosen` puts a heading on the grid, so there are gaps of every size. They're
-// multiples of 45°, and then of 9°, with the pattern repeated to fill the circle.
+// multiples of 45°, then of 9° and of 7.5°, with the pattern repeated to fill the circle.
 test "uneven headings match the plain version" (seed: u32, chosen: u8) {
-  for repeats in [1, 5] {
+  for repeats in [1, 5, 6] {
     var headings = List<F64>()
     for i in 0..8 * repeats {
       is_chosen = ((chosen | 1) >> (i % 8)) & 1 == 1
