@@ -5,10 +5,10 @@ import ./tables { Table }
 // A grid with evenly spaced headings, whose weather values are 0, 1, 2 and so on.
 pub fn grid_of(headings: Size, winds: Size, currents: Size, waves: Size) -> Grid {
   degrees = List.filled_by(headings, i => F64(i) * 360.0 / F64(headings))
-  Grid.new(degrees, counting(winds), counting(currents), counting(waves))
+  Grid.new(degrees, spaced(winds, 1.0), spaced(currents, 1.0), spaced(waves, 1.0))
 }
 
-fn counting(size: Size) -> List<F64> { List.filled_by(size, i => F64(i)) }
+pub fn spaced(count: Size, step: F64) -> List<F64> { List.filled_by(count, i => F64(i) * step) }
 
 // Lists a grid's cells in the order of a table's bits.
 pub fn cells_of(grid: Grid) -> List<Cell> {

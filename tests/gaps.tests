@@ -1,8 +1,8 @@
 // What's answered between headings, by how far apart they are.
 
-import holdfast { Grid, Index, Margin, Table, Verdict, Weather }
-
-fn spaced(count: Size, step: F64) -> List<F64> { List.filled_by(count, i => F64(i) * step) }
+import codec
+import holdfast { Choice, Grid, Index, Margin, Table, Verdict, Weather }
+import /src/helpers { spaced }
 
 // The winds are 10 and 20, with no current or waves.
 fn index_with(headings: [F64], passes: fn(F64, Weather) -> Bool) -> Index {
@@ -23,12 +23,78 @@ fn holds(extra_wind: F64, wind_limit: F64) -> Verdict {
 }
 
 test "a table of 0° to 190° approves nothing on the other side" {
-  index = all_passing(spaced(20, 10.0))
+  expect_one_side(all_passing(spaced(20, 10.0)))
+}
+
+test "an index that was saved under the half-circle limit follows today's" {
+  hex = """
+    484653540110140000000000000000000000000000244000000000000034400000000000003e4000
+    0000000000444000000000000049400000000000004e400000000000805140000000000000544000
+    0000000080564000000000000059400000000000805b400000000000005e40000000000040604000
+    000000008061400000000000c0624000000000000064400000000000406540000000000080664000
+    00000000c06740020000000000002440000000000000344001000000000000000001000000000000
+    00000106696e746163740b0f000000000000003c00007e78a730
+    """
+  saved = codec.from_hex(hex.replace("\n", "")) else panic("not hex")
+  index = Index.from_bytes(saved)
+  expect_one_side(index)
+  expect index.to_bytes() == saved and all_passing(spaced(20, 10.0)).to_bytes() == saved
+}
+
+fn expect_one_side(index: Index) {
   for heading in [270.0, 191.0, 359.0, -90.0] { expect judged(index, heading) == :not_simulated }
   for heading in [0.0, 185.0, 190.0] { expect judged(index, heading) == holds(5.0, 20.0) }
 
   choices = index.best_headings("intact", Weather { wind: 15.0, current: 0.0, wave: 0.0 })
   expect choices.map(best => best.map(choice => choice.heading)) == spaced(20, 10.0)
+}
+
+test "a heading in a 30° gap gets the worse of its neighbors' answers" {
+  index = index_with(spaced(12, 30.0), (heading, weather) => heading > 0.0 or weather.wind < 20.0)
+  for heading in [15.0, 345.0] {
+    expect judged(index, heading, wind: 8.0) == holds(2.0, 10.0)
+    expect judged(index, heading) == :loses_position
+  }
+
+  expect judged(index, 45.0, wind: 8.0) == holds(12.0, 20.0)
+}
+
+test "the limit is 30.05°" {
+  index = all_passing([0.0, 30.04, 60.1])
+  expect judged(index, 15.0) == holds(5.0, 20.0)
+  expect judged(index, 45.0) == :not_simulated
+  expect judged(index, 60.1) == holds(5.0, 20.0)
+  expect judged(all_passing([0.0, 30.05]), 15.0) == :not_simulated
+}
+
+test "the limit is the same across north" {
+  heading = each(355.0, 5.0)
+  expect judged(all_passing([10.0, 339.96]), heading) == holds(5.0, 20.0)
+  expect judged(all_passing([10.0, 339.94]), heading) == :not_simulated
+  expect judged(all_passing([10.0, 339.95]), heading) == :not_simulated
+}
+
+test "a 30° grid from radians to three places covers the circle" {
+  headings = spaced(12, 30.0).map(heading => heading.to_radians().round_to(3).to_degrees())
+  index = all_passing(headings)
+  for heading in 0..360 { expect judged(index, F64(heading)) == holds(5.0, 20.0) }
+}
+
+test "README.md's example answers at its four headings, and not between them" {
+  grid = Grid.new(spaced(4, 90.0), spaced(4, 10.0), spaced(3, 0.5), spaced(3, 2.0))
+  results = Table.filled_by(grid, (heading, weather) => {
+    load = weather.wind + 10.0 * weather.current + 2.0 * weather.wave
+    load <= if heading == 0.0 or heading == 180.0 { 35.0 } else { 20.0 }
+  })
+
+  var index = Index.new(grid)
+  index.add("intact", results, stray => fail stray)
+  now = Weather { wind: 12.5, current: 0.3, wave: 1.2 }
+  margin = Margin { extra_wind: 7.5, wind_limit: 20.0, is_top_of_grid: false }
+  expect index.verdict("intact", 0.0, now) == :holds(margin)
+  expect index.best_headings("intact", now)
+    == [Choice { heading: 0.0, margin }, Choice { heading: 180.0, margin }]
+  for wind in [5.0, 25.0] { expect judged(index, 45.0, wind) == :not_simulated }
 }
 
 type Tenths = Int where 0 <= it < 3600

@@ -4,10 +4,8 @@ import holdfast {
 }
 import math { pi }
 import random
-import /src/helpers { grid_of, rough_table }
+import /src/helpers { grid_of, rough_table, spaced }
 import ./plain
-
-fn spaced(count: Size, step: F64) -> List<F64> { List.filled_by(count, i => F64(i) * step) }
 
 // Head or stern to the weather, this ship holds a load of 30. At any other heading, it holds 20.
 fn small_table(count: Size = 4) -> Table {
