@@ -17,11 +17,21 @@ None.
    headings less than 30.05° apart that both allow it.
 9. A heading on the grid is answered from its own runs, however far away its neighbors are. One in
    a gap under 30.05° gets the worse of its two neighbors' answers.
+10. I'm told that the ship holds for a list of failure cases just where it holds for every case on
+    it, and with the least of their margins.
+11. Every heading in my sector holds for every listed case, and no wider arc does.
+12. An advised turn never takes me through a heading that loses position, isn't simulated or has a
+    lower wind limit than I have now.
 
 ## Other rules that a user would notice
 - A heading outside 0° to 360° is wrapped in floating point, so it may land a hair beside a grid
   heading. It then needs both neighbors to pass, and in a wide gap it's `:not_simulated`.
 - A gap is measured between the headings as floats, so one that's written as exactly 30.05° can
   fall on either side of the limit. 0° to 30.05° is too wide, but 10° to 40.05° is a hair under.
-- Failure cases aren't ordered. Each is a name, and is never compared with another.
+- Turns are measured as floats too, so two that are written as equally long may not tie. From 0°,
+  352.8° is a hair nearer than 7.2°.
+- No failure case is taken to be worse than another. Each is a name, and is answered from its own
+  table.
+- A question about a list checks the list before the readings. Of several unknown names, it reports
+  the one that sorts first, so that the list's order makes no difference.
 - Weather beyond the grid is `:not_simulated`, even if milder weather already fails.
