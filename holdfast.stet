@@ -3,7 +3,7 @@
 
 pub module
 
-part src/terms, src/proofs/holdfast
+part src/worst_case, src/terms, src/proofs/holdfast
 
 import ./src/boundary
 import ./src/chain { Chain }

@@ -1,0 +1,20 @@
+// Slow, plain versions of the questions about a list, written from their rules. They only ask for
+// one case's verdict at one heading, which plain.tests checks against the raw table.
+
+import holdfast { Index, Margin, Weather, WorstMargin, WorstVerdict }
+
+pub fn verdict(index: Index, names: [Text], heading: F64, weather: Weather) -> WorstVerdict {
+  var losing = List<Text>(), holding = List<(Text, Margin)>()
+  for name in index.failure_cases().filter(added => names.has(added)) {
+    match index.verdict(name, heading, weather) {
+      :holds(margin) => holding.push((name, margin))
+      :loses_position => losing.push(name)
+      :not_simulated => return :not_simulated
+    }
+  }
+
+  if not losing.is_empty() { return :loses_position(losing) }
+  (_, least) = holding.min_by(((_, margin)) => margin.wind_limit) else panic("no case is listed")
+  limiting = holding.filter(((_, margin)) => margin == least and not margin.is_top_of_grid)
+  :holds(WorstMargin { margin: least, limiting_cases: limiting.map(((name, _)) => name) })
+}

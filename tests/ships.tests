@@ -1,0 +1,71 @@
+// Indexes with several failure cases, for the tests of the questions about a list.
+
+import holdfast { Grid, Index, Margin, Table, Weather, WorstMargin }
+import random
+import /src/helpers { rough_table, spaced }
+
+// Each case is given as the strongest wind that passes at each heading. The winds are 10, 20, 30
+// and 40, with no current or waves.
+pub fn index_with(headings: [F64], cases: [(Text, List<Int>)]) -> Index {
+  grid = Grid.new(headings, [10.0, 20.0, 30.0, 40.0], [0.0], [0.0])
+  var index = Index.new(grid)
+  for (name, limits) in cases {
+    results = Table.filled_by(grid, (heading, weather) => {
+      weather.wind <= F64(limits[headings.find(heading) else panic("off the grid")])
+    })
+
+    index.add(name, results, stray => fail stray)
+  }
+
+  index
+}
+
+pub const all_three: List<Text> = ["intact", "port", "starboard"]
+
+pub fn damaged_ship() -> Index {
+  index_with(spaced(12, 30.0), [
+    ("intact", [40, 40, 40, 40, 40, 40, 40, 40, 40, 40, 40, 40]),
+    ("port", [30, 20, 20, 10, 10, 30, 40, 40, 20, 20, 20, 30]),
+    ("starboard", [30, 30, 20, 20, 20, 20, 40, 30, 10, 10, 20, 20]),
+  ])
+}
+
+pub fn wind_of(wind: F64) -> Weather { Weather { wind, current: 0.0, wave: 0.0 } }
+
+// The margin that `index_with`'s grid gives for a limit.
+pub fn limited(wind_limit: F64, limiting_cases: [Text], wind: F64 = 15.0) -> WorstMargin {
+  is_top_of_grid = wind_limit == 40.0
+  margin = Margin { extra_wind: wind_limit - wind, wind_limit, is_top_of_grid }
+  WorstMargin { margin, limiting_cases }
+}
+
+// Four rough failure cases, whose names aren't in alphabetical order. Headings are multiples of
+// 7.5°, and the grid may start anywhere, be coarse, or have gaps that are too wide.
+pub fn random_ship(edit rng: random.Rng) -> Index {
+  longest_step = [1, 4, 4, 4, 5, 8, 60][rng.below(7)]
+  var headings = List<F64>(), at = rng.below(2) * rng.below(min(longest_step, 48))
+  while at < 48 {
+    headings.push(7.5 * F64(at))
+    at += longest_step - rng.below(min(longest_step, 3))
+  }
+
+  grid = Grid.new(headings, spaced(6, 1.0), spaced(2, 1.0), spaced(2, 1.0))
+  var index = Index.new(grid, fresh_interval: 1 + rng.below(8))
+  for name in ["pod", "bow", "stern", "aft"] {
+    index.add(name, rough_table(grid, u32(rng.below(1 << 32)), flips: rng.below(6)), _ => {})
+  }
+
+  index
+}
+
+// The list is in any order, and may have repeats.
+pub fn random_list(index: Index, edit rng: random.Rng) -> List<Text> {
+  names = index.failure_cases()
+  List.filled_by(1 + rng.below(5), _ => copy names[rng.below(names.size)])
+}
+
+// This is usually mild, so that the ship often holds, and now and then it's beyond the grid.
+pub fn random_weather(edit rng: random.Rng) -> Weather {
+  wind = F64(rng.below(1 + rng.below(14))) / 2.0
+  Weather { wind, current: F64(rng.below(3)) / 2.0, wave: F64(rng.below(2)) }
+}
