@@ -359,6 +359,13 @@ inline fn Chain.follow(self, current: Size, edit position: Int, edit height: Int
   }
 }
 
+// Returns every heading's height at one current, in one walk.
+pub fn Chain.heights_at(self, current: Size) -> List<Size> {
+  var heights = List.filled(@headings, Size(0))
+  @each_height(0, @headings - 1, current, (heading, height) => { heights[heading] = height })
+  heights
+}
+
 // Returns the lower of two headings' heights at one current. Neighbors share one walk.
 pub fn Chain.lower_height(self, before: Size, after: Size, current: Size) -> Size {
   proved require before < @headings and after < @headings and current < @shape.currents

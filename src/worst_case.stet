@@ -13,6 +13,8 @@ pub data WorstMargin {
   limiting_cases: List<Text>,
 }
 
+pub data WorstChoice { heading: F64, worst: WorstMargin }
+
 pub data NoCases {}
 
 NoCases is Shown {
@@ -35,10 +37,34 @@ pub fn Index.worst_verdict(
   heights = @heights_between(listed, before, after, levels)
   lowest = heights.min() else panic("a case is listed")
   if levels.wind < lowest {
-    :holds(@worst_margin(listed, heights, lowest, weather.wind))
+    :holds(@worst_margin(listed, i => heights[i], lowest, weather.wind))
   } else {
-    :loses_position(@names_up_to(listed, heights, levels.wind))
+    :loses_position(@names_up_to(listed, i => heights[i], levels.wind))
   }
+}
+
+// Returns each of the grid's headings at which every listed case holds, with the most margin first,
+// and equal margins in order of heading. It returns none if the weather is beyond the grid.
+pub fn Index.worst_best_headings(
+  self,
+  failure_cases: [Text],
+  weather: Weather,
+) -> List<WorstChoice>? fails NoCases | UnknownCase | BadReading {
+  listed = @positions_of(failure_cases)
+  levels = try grids.round_weather(@grid, weather)
+
+  rows = listed.map(at => @cases.value_at(at)[levels.wave].heights_at(levels.current))
+  lowest = lowest_in_each_column(rows)
+  var ranked = List<Size>()
+  for at, height in lowest {
+    if levels.wind < height { ranked.push(at) }
+  }
+
+  ranked.sort_by_int(at => @grid.winds.size - lowest[at])
+  ranked.map(at => WorstChoice {
+    heading: @grid.headings[at],
+    worst: @worst_margin(listed, i => rows[i][at], lowest[at], weather.wind),
+  })
 }
 
 // Returns where the named cases are in the index, in rising order and each once.
@@ -63,26 +89,35 @@ fn Index.heights_between(
   listed.map(at => @cases.value_at(at)[levels.wave].lower_height(before, after, levels.current))
 }
 
-// Takes each listed case's height, and the lowest of them.
+fn lowest_in_each_column(rows: [List<Size>]) -> List<Size> {
+  var lowest = copy rows[0]
+  for row in rows[1..] {
+    for at, height in row { lowest[at] = min(lowest[at], height) }
+  }
+
+  lowest
+}
+
+// height_of takes a position in `listed`, and `lowest` is the least that it returns.
 fn Index.worst_margin(
   self,
   listed: [Size],
-  heights: [Size],
+  height_of: fn(Size) -> Size,
   lowest: Size,
   wind: F64,
 ) -> WorstMargin {
   least = margin(@grid.winds, lowest, wind)
   WorstMargin {
     margin: least,
-    limiting_cases: if least.is_top_of_grid { [] } else { @names_up_to(listed, heights, lowest) },
+    limiting_cases: if least.is_top_of_grid { [] } else { @names_up_to(listed, height_of, lowest) },
   }
 }
 
 // Names the listed cases whose height is at most `most`.
-fn Index.names_up_to(self, listed: [Size], heights: [Size], most: Size) -> List<Text> {
+fn Index.names_up_to(self, listed: [Size], height_of: fn(Size) -> Size, most: Size) -> List<Text> {
   var names = List<Text>()
   for i, at in listed {
-    if heights[i] <= most { names.push(@cases.key_at(at)) }
+    if height_of(i) <= most { names.push(@cases.key_at(at)) }
   }
 
   names

@@ -1,7 +1,7 @@
 // Slow, plain versions of the questions about a list, written from their rules. They only ask for
 // one case's verdict at one heading, which plain.tests checks against the raw table.
 
-import holdfast { Index, Margin, Weather, WorstMargin, WorstVerdict }
+import holdfast { Index, Margin, Weather, WorstChoice, WorstMargin, WorstVerdict }
 
 pub fn verdict(index: Index, names: [Text], heading: F64, weather: Weather) -> WorstVerdict {
   var losing = List<Text>(), holding = List<(Text, Margin)>()
@@ -17,4 +17,17 @@ pub fn verdict(index: Index, names: [Text], heading: F64, weather: Weather) -> W
   (_, least) = holding.min_by(((_, margin)) => margin.wind_limit) else panic("no case is listed")
   limiting = holding.filter(((_, margin)) => margin == least and not margin.is_top_of_grid)
   :holds(WorstMargin { margin: least, limiting_cases: limiting.map(((name, _)) => name) })
+}
+
+pub fn best_headings(index: Index, names: [Text], weather: Weather) -> List<WorstChoice>? {
+  var choices = List<WorstChoice>()
+  for heading in index.grid.headings {
+    match verdict(index, names, heading, weather) {
+      :holds(worst) => choices.push(WorstChoice { heading, worst })
+      :loses_position(_) => {}
+      :not_simulated => return none
+    }
+  }
+
+  choices.sorted_by(choice => (-choice.worst.margin.wind_limit, choice.heading))
 }
