@@ -12,6 +12,7 @@ import ./src/grid as grids
 import ./src/rules { allows }
 import ./src/steps { Shape }
 import ./src/tables
+import ./src/turning
 
 pub type Axis = grids.Axis
 pub type BadGrid = grids.BadGrid
@@ -19,6 +20,7 @@ pub type BadReading = grids.BadReading
 pub type Cell = grids.Cell
 pub type FreshInterval = chain.FreshInterval
 pub type Grid = grids.Grid
+pub type Sector = turning.Sector
 pub type StrayPass = boundary.StrayPass
 pub type Table = tables.Table
 pub type Unreadable = format.Unreadable

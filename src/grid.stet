@@ -213,10 +213,18 @@ pub fn headings_around(grid: Grid, heading: F64) -> (Size, Size)? fails BadReadi
   after = headings.partition_point(value => value <= degrees)
   if after > 0 and headings[after - 1] == degrees { return (after - 1, after - 1) }
   if 0 < after <= last {
-    if headings[after] - headings[after - 1] < wide_gap { (after - 1, after) } else { none }
+    if is_narrow_gap(grid, after - 1) { (after - 1, after) } else { none }
   } else {
-    if headings[0] + 360.0 - headings[last] < wide_gap { (last, 0) } else { none }
+    if is_narrow_gap(grid, last) { (last, 0) } else { none }
   }
+}
+
+// Whether the headings between one of the grid's and the next, going around the circle, are
+// answered.
+pub fn is_narrow_gap(grid: Grid, from: Size) -> Bool {
+  headings = grid.headings
+  end = if from == headings.size - 1 { headings[0] + 360.0 } else { headings[from + 1] }
+  end - headings[from] < wide_gap
 }
 
 pub spec fn wrapped(heading: F64) -> F64 {

@@ -15,6 +15,9 @@ pub data WorstMargin {
 
 pub data WorstChoice { heading: F64, worst: WorstMargin }
 
+// There's a sector just when the verdict holds.
+pub data Outlook { verdict: WorstVerdict, sector: Sector? = none }
+
 pub data NoCases {}
 
 NoCases is Shown {
@@ -33,14 +36,7 @@ pub fn Index.worst_verdict(
   around = grids.headings_around(@grid, heading)
   levels = grids.round_weather(@grid, weather) else return :not_simulated
   (before, after) = around else return :not_simulated
-
-  heights = @heights_between(listed, before, after, levels)
-  lowest = heights.min() else panic("a case is listed")
-  if levels.wind < lowest {
-    :holds(@worst_margin(listed, i => heights[i], lowest, weather.wind))
-  } else {
-    :loses_position(@names_up_to(listed, i => heights[i], levels.wind))
-  }
+  @worst_between(listed, before, after, levels, weather.wind)
 }
 
 // Returns each of the grid's headings at which every listed case holds, with the most margin first,
@@ -53,7 +49,7 @@ pub fn Index.worst_best_headings(
   listed = @positions_of(failure_cases)
   levels = try grids.round_weather(@grid, weather)
 
-  rows = listed.map(at => @cases.value_at(at)[levels.wave].heights_at(levels.current))
+  rows = @height_rows(listed, levels)
   lowest = lowest_in_each_column(rows)
   var ranked = List<Size>()
   for at, height in lowest {
@@ -67,6 +63,21 @@ pub fn Index.worst_best_headings(
   })
 }
 
+// Gives the worst-case verdict at the ship's heading. If that holds, it also gives the widest
+// unbroken arc around the heading on which it holds everywhere.
+pub fn Index.safe_sector(self, failure_cases: [Text], heading: F64, weather: Weather) -> Outlook
+    fails NoCases | UnknownCase | BadReading {
+  listed = @positions_of(failure_cases)
+  around = grids.headings_around(@grid, heading)
+  levels = grids.round_weather(@grid, weather) else return Outlook { verdict: :not_simulated }
+  (before, after) = around else return Outlook { verdict: :not_simulated }
+  verdict = @worst_between(listed, before, after, levels, weather.wind)
+  if verdict is not :holds(_) { return Outlook { verdict } }
+
+  lowest = lowest_in_each_column(@height_rows(listed, levels))
+  Outlook { verdict, sector: turning.sector(@grid, lowest, before, after, levels.wind + 1) }
+}
+
 // Returns where the named cases are in the index, in rising order and each once.
 fn Index.positions_of(self, names: [Text]) -> List<Size> fails NoCases | UnknownCase {
   if names.is_empty() { fail NoCases {} }
@@ -78,6 +89,23 @@ fn Index.positions_of(self, names: [Text]) -> List<Size> fails NoCases | Unknown
   positions
 }
 
+fn Index.worst_between(
+  self,
+  listed: [Size],
+  before: Size,
+  after: Size,
+  levels: grids.Levels,
+  wind: F64,
+) -> WorstVerdict {
+  heights = @heights_between(listed, before, after, levels)
+  lowest = heights.min() else panic("a case is listed")
+  if levels.wind < lowest {
+    :holds(@worst_margin(listed, i => heights[i], lowest, wind))
+  } else {
+    :loses_position(@names_up_to(listed, i => heights[i], levels.wind))
+  }
+}
+
 // Returns each listed case's height, which is the lower of those at two headings.
 fn Index.heights_between(
   self,
@@ -87,6 +115,11 @@ fn Index.heights_between(
   levels: grids.Levels,
 ) -> List<Size> {
   listed.map(at => @cases.value_at(at)[levels.wave].lower_height(before, after, levels.current))
+}
+
+// Returns a row for each listed case, with its height at each heading.
+fn Index.height_rows(self, listed: [Size], levels: grids.Levels) -> List<List<Size>> {
+  listed.map(at => @cases.value_at(at)[levels.wave].heights_at(levels.current))
 }
 
 fn lowest_in_each_column(rows: [List<Size>]) -> List<Size> {

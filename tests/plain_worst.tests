@@ -1,7 +1,7 @@
 // Slow, plain versions of the questions about a list, written from their rules. They only ask for
 // one case's verdict at one heading, which plain.tests checks against the raw table.
 
-import holdfast { Index, Margin, Weather, WorstChoice, WorstMargin, WorstVerdict }
+import holdfast { Index, Margin, Sector, Weather, WorstChoice, WorstMargin, WorstVerdict }
 
 pub fn verdict(index: Index, names: [Text], heading: F64, weather: Weather) -> WorstVerdict {
   var losing = List<Text>(), holding = List<(Text, Margin)>()
@@ -30,4 +30,35 @@ pub fn best_headings(index: Index, names: [Text], weather: Weather) -> List<Wors
   }
 
   choices.sorted_by(choice => (-choice.worst.margin.wind_limit, choice.heading))
+}
+
+// The grid's headings have to be multiples of 7.5°, and the ship's a multiple of this. A turn in
+// these steps then meets each of the grid's headings, and some heading in each gap.
+const step = 3.75
+
+// Lists each heading and its margin, turning one way for as long as the limit is at least `least`.
+fn swept(
+  index: Index,
+  names: [Text],
+  heading: F64,
+  weather: Weather,
+  way: F64,
+  least: F64,
+) -> List<WorstChoice> {
+  var passed = List<WorstChoice>()
+  for steps in 0..=96 {
+    reached = (heading + way * step * F64(steps)).floor_mod(360.0)
+    :holds(worst) = verdict(index, names, reached, weather) else break
+    if worst.margin.wind_limit < least { break }
+    passed.push(WorstChoice { heading: reached, worst })
+  }
+
+  passed
+}
+
+pub fn sector(index: Index, names: [Text], heading: F64, weather: Weather) -> Sector? {
+  falling = swept(index, names, heading, weather, way: -1.0, least: 0.0)
+  rising = swept(index, names, heading, weather, way: 1.0, least: 0.0)
+  if rising.size > 96 { return :whole_circle }
+  :arc((try falling.last()).heading, (try rising.last()).heading)
 }
