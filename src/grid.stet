@@ -207,7 +207,7 @@ pub fn headings_around(grid: Grid, heading: F64) -> (Size, Size)? fails BadReadi
   }
 
   if not heading.is_finite() { fail BadReading { axis: :heading } }
-  degrees = if 0.0 <= heading < 360.0 { heading } else { heading.floor_mod(360.0) }
+  degrees = wrap(heading)
   headings = grid.headings
   last = headings.size - 1
   after = headings.partition_point(value => value <= degrees)
@@ -217,6 +217,10 @@ pub fn headings_around(grid: Grid, heading: F64) -> (Size, Size)? fails BadReadi
   } else {
     if is_narrow_gap(grid, last) { (last, 0) } else { none }
   }
+}
+
+pub fn wrap(heading: F64) -> F64 {
+  if 0.0 <= heading < 360.0 { heading } else { heading.floor_mod(360.0) }
 }
 
 // Whether the headings between one of the grid's and the next, going around the circle, are

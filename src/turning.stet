@@ -15,6 +15,32 @@ pub fn sector(grid: Grid, heights: [Size], before: Size, after: Size, least: Siz
   :arc(grid.headings[first], grid.headings[last])
 }
 
+// Returns the turn to the highest heading that can be reached without passing one that's lower than
+// the ship's, as a position on the grid and the degrees toward rising. It's none if none is higher.
+// The ship's heading is from 0 up to 360, and lies between `before` and `after`.
+pub fn best_turn(
+  grid: Grid,
+  heights: [Size],
+  before: Size,
+  after: Size,
+  heading: F64,
+) -> (Size, F64)? {
+  now = min(heights[before], heights[after])
+  up = highest_reached(grid, heights, after, :rising, now)
+  down = highest_reached(grid, heights, before, :falling, now)
+  if heights[up] <= now and heights[down] <= now { return none }
+
+  (rise, fall) = (span(heading, grid.headings[up]), span(grid.headings[down], heading))
+  is_up_better = heights[up] > heights[down] or (heights[up] == heights[down] and rise <= fall)
+  if is_up_better { (up, rise) } else { (down, -fall) }
+}
+
+// Returns the degrees from one heading, rising, to another. Across north it subtracts first, which
+// is exact for a turn of up to 180°, so rounding can't part two turns that are equally long.
+fn span(from: F64, to: F64) -> F64 {
+  if from <= to { to - from } else { (360.0 - from) + to }
+}
+
 // Returns where a turn has to stop, or none if it can go all the way around.
 fn last_reached(grid: Grid, heights: [Size], start: Size, way: Way, least: Size) -> Size? {
   var at = start
@@ -23,6 +49,17 @@ fn last_reached(grid: Grid, heights: [Size], start: Size, way: Way, least: Size)
     if next == start { return none }
     at = next
   }
+}
+
+// Returns the first of the highest headings that a turn comes to.
+fn highest_reached(grid: Grid, heights: [Size], start: Size, way: Way, least: Size) -> Size {
+  var at = start, highest = start
+  while step(grid, heights, at, way, least) is some(next) and next != start {
+    at = next
+    if heights[at] > heights[highest] { highest = at }
+  }
+
+  highest
 }
 
 // Returns the next heading one way, unless it's across a wide gap or its height is under `least`.

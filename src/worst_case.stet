@@ -15,8 +15,13 @@ pub data WorstMargin {
 
 pub data WorstChoice { heading: F64, worst: WorstMargin }
 
-// There's a sector just when the verdict holds.
-pub data Outlook { verdict: WorstVerdict, sector: Sector? = none }
+// There's a sector and advice just when the verdict holds.
+pub data Outlook { verdict: WorstVerdict, sector: Sector? = none, advice: Advice? = none }
+
+pub type Advice = turn(Turn) | stay
+
+// The degrees are positive toward rising headings, and are over 180 if the short way is barred.
+pub data Turn { degrees: F64, to: WorstChoice }
 
 pub data NoCases {}
 
@@ -57,14 +62,13 @@ pub fn Index.worst_best_headings(
   }
 
   ranked.sort_by_int(at => @grid.winds.size - lowest[at])
-  ranked.map(at => WorstChoice {
-    heading: @grid.headings[at],
-    worst: @worst_margin(listed, i => rows[i][at], lowest[at], weather.wind),
-  })
+  ranked.map(at => @worst_choice(listed, rows, at, lowest[at], weather.wind))
 }
 
 // Gives the worst-case verdict at the ship's heading. If that holds, it also gives the widest
-// unbroken arc around the heading on which it holds everywhere.
+// unbroken arc around the heading on which it holds everywhere, and the advice. That's the
+// shortest turn to the highest wind limit that can be reached without ever having a lower one than
+// now. Of two that are equally short, it's the one toward rising degrees.
 pub fn Index.safe_sector(self, failure_cases: [Text], heading: F64, weather: Weather) -> Outlook
     fails NoCases | UnknownCase | BadReading {
   listed = @positions_of(failure_cases)
@@ -74,8 +78,14 @@ pub fn Index.safe_sector(self, failure_cases: [Text], heading: F64, weather: Wea
   verdict = @worst_between(listed, before, after, levels, weather.wind)
   if verdict is not :holds(_) { return Outlook { verdict } }
 
-  lowest = lowest_in_each_column(@height_rows(listed, levels))
-  Outlook { verdict, sector: turning.sector(@grid, lowest, before, after, levels.wind + 1) }
+  rows = @height_rows(listed, levels)
+  lowest = lowest_in_each_column(rows)
+  sector = turning.sector(@grid, lowest, before, after, levels.wind + 1)
+  (at, degrees) = turning.best_turn(@grid, lowest, before, after, grids.wrap(heading))
+    else return Outlook { verdict, sector, advice: :stay }
+
+  to = @worst_choice(listed, rows, at, lowest[at], weather.wind)
+  Outlook { verdict, sector, advice: :turn(Turn { degrees, to }) }
 }
 
 // Returns where the named cases are in the index, in rising order and each once.
@@ -129,6 +139,18 @@ fn lowest_in_each_column(rows: [List<Size>]) -> List<Size> {
   }
 
   lowest
+}
+
+fn Index.worst_choice(
+  self,
+  listed: [Size],
+  rows: [List<Size>],
+  at: Size,
+  lowest: Size,
+  wind: F64,
+) -> WorstChoice {
+  worst = @worst_margin(listed, i => rows[i][at], lowest, wind)
+  WorstChoice { heading: @grid.headings[at], worst }
 }
 
 // height_of takes a position in `listed`, and `lowest` is the least that it returns.

@@ -1,7 +1,9 @@
 // Slow, plain versions of the questions about a list, written from their rules. They only ask for
 // one case's verdict at one heading, which plain.tests checks against the raw table.
 
-import holdfast { Index, Margin, Sector, Weather, WorstChoice, WorstMargin, WorstVerdict }
+import holdfast {
+  Advice, Index, Margin, Sector, Turn, Weather, WorstChoice, WorstMargin, WorstVerdict,
+}
 
 pub fn verdict(index: Index, names: [Text], heading: F64, weather: Weather) -> WorstVerdict {
   var losing = List<Text>(), holding = List<(Text, Margin)>()
@@ -61,4 +63,20 @@ pub fn sector(index: Index, names: [Text], heading: F64, weather: Weather) -> Se
   rising = swept(index, names, heading, weather, way: 1.0, least: 0.0)
   if rising.size > 96 { return :whole_circle }
   :arc((try falling.last()).heading, (try rising.last()).heading)
+}
+
+pub fn advice(index: Index, names: [Text], heading: F64, weather: Weather) -> Advice? {
+  :holds(now) = verdict(index, names, heading, weather) else return none
+  var turns = List<Turn>()
+  for way in [-1.0, 1.0] {
+    for steps, to in swept(index, names, heading, weather, way, least: now.margin.wind_limit) {
+      if index.grid.headings.has(to.heading)
+          and to.worst.margin.wind_limit > now.margin.wind_limit {
+        turns.push(Turn { degrees: way * step * F64(steps), to })
+      }
+    }
+  }
+
+  best = turns.min_by(turn => (-turn.to.worst.margin.wind_limit, turn.degrees.abs(), -turn.degrees))
+  if best is some(turn) { :turn(turn) } else { :stay }
 }

@@ -1,11 +1,14 @@
-// The safe sector.
+// The safe sector, and the advice on where to turn.
 
-import holdfast { BadReading, Index, NoCases, Outlook, Sector, UnknownCase }
+import holdfast {
+  Advice, BadReading, Index, NoCases, Outlook, Sector, Turn, UnknownCase, Weather, WorstChoice,
+  WorstMargin,
+}
 import random
 import /src/helpers { spaced }
 import ./plain_worst
 import ./ships {
-  all_three, damaged_ship, index_with, random_list, random_ship, random_weather, wind_of,
+  all_three, damaged_ship, index_with, limited, random_list, random_ship, random_weather, wind_of,
 }
 
 fn outlook(index: Index, heading: F64, wind: F64 = 15.0) -> Outlook {
@@ -44,6 +47,69 @@ test "every heading of the grid holding doesn't make a whole circle" {
   expect outlook(index, each(0.0, 90.0, 150.0, 345.0)).sector == Sector.arc(150.0, 90.0)
 }
 
+fn turn(degrees: F64, heading: F64, worst: WorstMargin) -> Advice {
+  :turn(Turn { degrees, to: WorstChoice { heading, worst } })
+}
+
+test "advice, worked by hand" {
+  (index, at_north) = (damaged_ship(), limited(30.0, ["port", "starboard"]))
+  for heading in [45.0, 405.0, -315.0] {
+    expect outlook(index, heading).advice == turn(-45.0, 0.0, at_north)
+  }
+
+  expect outlook(index, 310.0).advice == turn(50.0, 0.0, at_north)
+  expect outlook(index, 0.0).advice == Advice.stay
+  expect outlook(index, 180.0).advice == Advice.stay
+  expect index.safe_sector(["starboard", "port", "starboard"], 45.0, wind_of(15.0))
+    == outlook(index, 45.0)
+}
+
+test "a turn never passes a lower limit, even where the ship would hold" {
+  index = damaged_ship()
+  expect outlook(index, 60.0, wind: 5.0).advice
+    == turn(-60.0, 0.0, limited(30.0, ["port", "starboard"], wind: 5.0))
+  expect outlook(index, 90.0, wind: 5.0).advice == turn(90.0, 180.0, limited(40.0, [], wind: 5.0))
+  expect outlook(index, 0.0, wind: 5.0).advice == Advice.stay
+}
+
+fn one_case(limits: [Int]) -> Index { index_with(spaced(12, 30.0), [("pod", copy limits)]) }
+
+test "of equal limits, the shorter turn wins, and then the one toward rising degrees" {
+  index = one_case([20, 20, 30, 20, 20, 20, 20, 20, 20, 20, 30, 20])
+  expect outlook(index, 0.0).advice == turn(60.0, 60.0, limited(30.0, ["pod"]))
+  expect outlook(index, 350.0).advice == turn(-50.0, 300.0, limited(30.0, ["pod"]))
+
+  astern = one_case([20, 20, 20, 20, 20, 20, 30, 20, 20, 20, 20, 20])
+  expect outlook(astern, 0.0).advice == turn(180.0, 180.0, limited(30.0, ["pod"]))
+}
+
+// Both neighbors are 10 + 2^-49 degrees from the ship. Adding 360 first would lose that fraction.
+test "a tie across north isn't lost to rounding" {
+  heading = F64.from_bits((1023 - 49) << 52)
+  ahead = 10.0 + 2.0 * heading
+  index = index_with([heading, ahead, 350.0], [("pod", [20, 30, 30])])
+  expect outlook(index, heading).advice == turn(10.0 + heading, ahead, limited(30.0, ["pod"]))
+}
+
+test "turns are compared as floats" {
+  index = index_with([0.0, 7.2, 352.8], [("pod", [20, 30, 30])])
+  expect outlook(index, 0.0).advice == turn(352.8 - 360.0, 352.8, limited(30.0, ["pod"]))
+}
+
+test "the turn goes the long way if the short way is barred" {
+  found = outlook(one_case([20, 10, 40, 20, 20, 20, 20, 20, 20, 20, 20, 20]), 0.0)
+  expect found.sector == Sector.arc(60.0, 0.0)
+  expect found.advice == turn(-300.0, 60.0, limited(40.0, []))
+}
+
+test "a turn never crosses a gap that isn't simulated" {
+  expect outlook(all_passing(spaced(20, 10.0)), 105.0).advice == Advice.stay
+
+  found = outlook(index_with(spaced(4, 90.0), [("pod", [20, 40, 40, 40])]), 0.0)
+  expect found.sector == Sector.arc(0.0, 0.0)
+  expect found.advice == Advice.stay
+}
+
 test "a bad list or a broken reading gets no sector" {
   (index, weather) = (damaged_ship(), wind_of(each(15.0, 50.0)))
   expect index.safe_sector([], 90.0, weather) fails NoCases {}
@@ -52,15 +118,29 @@ test "a bad list or a broken reading gets no sector" {
   expect index.safe_sector(all_three, 90.0, wind_of(-1.0)) fails BadReading { axis: :wind }
 }
 
+fn expect_plain_outlook(index: Index, names: [Text], heading: F64, weather: Weather) {
+  expect index.safe_sector(names, heading, weather) == Outlook {
+    verdict: plain_worst.verdict(index, names, heading, weather),
+    sector: plain_worst.sector(index, names, heading, weather),
+    advice: plain_worst.advice(index, names, heading, weather),
+  }
+}
+
 test "the safe sector matches the plain version" (seed: u32) {
   var rng = random.new(seed)
   index = random_ship(edit rng)
   for _ in 0..10 {
     (names, weather) = (random_list(index, edit rng), random_weather(edit rng))
-    heading = 3.75 * F64(rng.below(288) - 96)
-    expect index.safe_sector(names, heading, weather) == Outlook {
-      verdict: plain_worst.verdict(index, names, heading, weather),
-      sector: plain_worst.sector(index, names, heading, weather),
-    }
+    expect_plain_outlook(index, names, 3.75 * F64(rng.below(288) - 96), weather)
   }
+}
+
+type Bump { at: Int where 0 <= it < 12, tens: Int where 1 <= it <= 4 }
+
+// A circle that's mostly level has the ties and the long turns that a rough one seldom does.
+test "a few peaks and dips match the plain version, from every side" (bumps: [Bump; 4]) {
+  var limits = List.filled(12, 20)
+  for bump in bumps { limits[bump.at] = 10 * bump.tens }
+  index = one_case(limits)
+  for heading in spaced(24, 15.0) { expect_plain_outlook(index, ["pod"], heading, wind_of(15.0)) }
 }
