@@ -1,7 +1,7 @@
 // Indexes 2.4 billion results, checks every height after saving and loading them, and prints how
 // long each call takes.
 
-import holdfast { Cell, Grid, Index, Table, Weather }
+import holdfast { Cell, Choice, Grid, Index, Table, Weather }
 import random
 import cursor/low_bits
 import /demo/vessel { Thrust }
@@ -23,7 +23,9 @@ fn main() {
   if saved.size * 50 > raw_size { panic("the index has grown") }
 
   for i, name in names { check_limits(index, name, thrust_in(i)) }
+  check_worst_limits(index, names)
   time_questions(index, names)
+  time_list_questions(index, names)
   check_worst_table(grid)
 }
 
@@ -86,15 +88,30 @@ fn check_limits(index: Index, name: Str, thrust: Thrust) {
   }
 }
 
+// Each case has less thrust than the one before, so the last one's limits are the worst case's.
+fn check_worst_limits(index: Index, names: [Text]) {
+  weakest = names[names.size - 1]
+  for wave in index.grid.waves {
+    for current in index.grid.currents {
+      weather = Weather { wind: 0.0, current, wave }
+      choices = index.worst_best_headings(names, weather) else panic("off the grid")
+      limits =
+        choices.map(choice => Choice { heading: choice.heading, margin: choice.worst.margin })
+      if index.best_headings(weakest, weather) != limits {
+        panic("the worst case has wrong limits at current {current} and wave {wave}")
+      }
+    }
+  }
+}
+
+fn random_weather(edit rng: random.Rng) -> Weather {
+  Weather { wind: 30.0 * rng.float(), current: 2.5 * rng.float(), wave: 10.0 * rng.float() }
+}
+
 fn time_questions(index: Index, names: [Text]) {
   var rng = random.new(1), approved = 0, listed = 0
   questions = List.filled_by(1_000_000, _ => {
-    weather = Weather {
-      wind: 30.0 * rng.float(),
-      current: 2.5 * rng.float(),
-      wave: 10.0 * rng.float(),
-    }
-
+    weather = random_weather(edit rng)
     (rng.below(names.size), 360.0 * rng.float(), weather)
   })
 
@@ -111,6 +128,48 @@ fn time_questions(index: Index, names: [Text]) {
   }
 
   Console.print("best_headings: {Clock.monotonic() - start} for 100,000, which list {listed}")
+}
+
+// Lists every case, and times ranking each of them for comparison.
+fn time_list_questions(index: Index, names: [Text]) {
+  var rng = random.new(2), approved = 0, listed = 0, ranked = 0, turns = 0
+  questions = List.filled_by(5_000, _ => (360.0 * rng.float(), random_weather(edit rng)))
+
+  var start = Clock.monotonic()
+  for (heading, weather) in questions {
+    approved += Int(index.worst_verdict(names, heading, weather) is :holds(_))
+  }
+
+  Console.print("worst_verdict: {Clock.monotonic() - start} for 5,000, of which {approved} hold")
+
+  start = Clock.monotonic()
+  for (_, weather) in questions {
+    listed += (index.worst_best_headings(names, weather) else panic("off the grid")).size
+  }
+
+  Console.print("worst_best_headings: {Clock.monotonic() - start} for 5,000, which list {listed}")
+
+  start = Clock.monotonic()
+  for (_, weather) in questions {
+    for name in names {
+      ranked += (index.best_headings(name, weather) else panic("off the grid")).size
+    }
+  }
+
+  Console.print(
+    "best_headings for each: {Clock.monotonic() - start} for 5,000, which list {ranked}"
+  )
+
+  // The ship holds in this weather, so no call stops at the verdict.
+  start = Clock.monotonic()
+  for (heading, _) in questions {
+    outlook = index.safe_sector(names, heading, Weather { wind: 5.0, current: 0.5, wave: 2.0 })
+    turns += Int((outlook.advice else panic("the ship should hold")) is :turn(_))
+  }
+
+  Console.print(
+    "safe_sector: {Clock.monotonic() - start} for 5,000, of which {turns} advise a turn"
+  )
 }
 
 // Only a flat calm fails, so every other cell is a stray pass.

@@ -1,7 +1,8 @@
 import codec
 import crc
 import holdfast { Index, Table, Weather }
-import /src/helpers { cells_of, grid_of, rough_table }
+import /src/helpers { cells_of, grid_of, rough_table, spaced }
+import ./ships { all_three, damaged_ship, wind_of }
 
 fn sample(seed: u32) -> Index {
   grid = grid_of(headings: 7, winds: 9, currents: 3, waves: 2)
@@ -48,6 +49,30 @@ test "a loaded index gives the same answers" (seed: u32) {
       weather = Weather { wind: F64(cell.wind), current: F64(cell.current), wave: F64(cell.wave) }
       expect loaded.verdict(name, heading, weather) == index.verdict(name, heading, weather)
     }
+  }
+}
+
+test "an index from before the questions about a list answers them, and saves as the same bytes" {
+  hex = """
+    4846535401100c00000000000000000000000000003e400000000000004e40000000000080564000
+    00000000005e400000000000c0624000000000008066400000000000406a400000000000006e4000
+    00000000e070400000000000c072400000000000a074400400000000000024400000000000003440
+    0000000000003e4000000000000044400100000000000000000100000000000000000306696e7461
+    6374070f00000000000004706f7274091719647091c209400a0973746172626f61726409179001c0
+    4376042900dcad1c00
+    """
+  saved = codec.from_hex(hex.replace("\n", "")) else panic("not hex")
+  (loaded, built) = (Index.from_bytes(saved), damaged_ship())
+  expect loaded.to_bytes() == saved and built.to_bytes() == saved
+
+  weather = wind_of(each(5.0, 15.0, 25.0, 35.0, 50.0))
+  expect loaded.worst_best_headings(all_three, weather)
+    == built.worst_best_headings(all_three, weather)
+  for heading in spaced(72, 5.0) {
+    expect loaded.worst_verdict(all_three, heading, weather)
+      == built.worst_verdict(all_three, heading, weather)
+    expect loaded.safe_sector(all_three, heading, weather)
+      == built.safe_sector(all_three, heading, weather)
   }
 }
 
