@@ -1,6 +1,8 @@
 // Builds an index as an engineer would ashore, and then loads it as a display would on the bridge.
 
-import holdfast { Cell, Grid, Index, Margin, StrayPass, Table, Weather }
+import holdfast {
+  Advice, Cell, Grid, Index, Margin, Sector, StrayPass, Table, Weather, WorstMargin,
+}
 import ./vessel { Thrust }
 
 fn main() {
@@ -12,6 +14,10 @@ fn main() {
   (heading, weather) = (52.0, Weather { wind: 17.3, current: 0.85, wave: 2.8 })
   Console.print("\nNow at {describe(heading, weather)}")
   for failure_case in index.failure_cases() { show(index, failure_case, heading, weather) }
+
+  show_worst_case(index, heading, weather)
+  Console.print("\nAfter turning to 25°")
+  show_worst_case(index, 25.0, weather)
 }
 
 fn build_index() -> Index {
@@ -54,6 +60,38 @@ fn show(index: Index, failure_case: Str, heading: F64, weather: Weather) {
       "  {choice.heading.to_fixed(0).pad_start(3)}° {bar.pad_end(24)} {spare(choice.margin)}"
     )
   }
+}
+
+fn show_worst_case(index: Index, heading: F64, weather: Weather) {
+  outlook = index.safe_sector(index.failure_cases(), heading, weather)
+  verdict = match outlook.verdict {
+    :holds(worst) => "holds, with {describe_worst(worst)}"
+    :loses_position(names) => "LOSES POSITION ({names.join(", ")})"
+    :not_simulated => "NOT SIMULATED"
+  }
+
+  Console.print("\nworst case: {verdict}")
+  if outlook.sector is some(sector) { Console.print("  safe sector: {describe_sector(sector)}") }
+  if outlook.advice is some(advice) { Console.print("  advice: {describe_advice(advice)}") }
+}
+
+fn describe_worst(worst: WorstMargin) -> Text {
+  to_spare = "{spare(worst.margin)} of wind to spare"
+  if worst.limiting_cases.is_empty() { return to_spare }
+  "{to_spare} (limited by {worst.limiting_cases.join(", ")})"
+}
+
+fn describe_sector(sector: Sector) -> Text {
+  match sector {
+    :arc(from, to) => "{from}° to {to}°"
+    :whole_circle => "the whole circle"
+  }
+}
+
+fn describe_advice(advice: Advice) -> Text {
+  :turn(turn) = advice else return "stay on this heading"
+  sign = if turn.degrees > 0.0 { "+" } else { "" }
+  "turn {sign}{turn.degrees}° to {turn.to.heading}°, for {describe_worst(turn.to.worst)}"
 }
 
 // This rounds down, so that the screen never shows more margin than there is.
