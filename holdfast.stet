@@ -3,7 +3,7 @@
 
 pub module
 
-part src/worst_case, src/terms, src/proofs/holdfast
+part src/worst_case, src/terms, src/worst_terms, src/proofs/holdfast, src/proofs/worst_case
 
 import ./src/boundary
 import ./src/chain { Chain }
@@ -196,6 +196,23 @@ pub fn Index.verdict(self, failure_case: Str, heading: F64, weather: Weather) ->
       } else {
         not both_allow(results, from, to, weather, weather.wind)
       }
+    }
+  }
+
+  // This is the same answer in stored heights, which is how the worst case is claimed.
+  claim if succeeds
+      and grids.round_weather(@grid, weather) is some(levels)
+      and grids.headings_around(@grid, heading) is some((from, to)) {
+    if result is :holds(shown) {
+      levels.wind < @height_between(failure_case, from, to, levels)
+        and is_margin(
+          shown,
+          @grid.winds,
+          @height_between(failure_case, from, to, levels),
+          weather.wind,
+        )
+    } else {
+      result is :loses_position and @height_between(failure_case, from, to, levels) <= levels.wind
     }
   }
 

@@ -126,6 +126,72 @@ pub fn no_sound_pass_is_lost(
   display.verdict(name, heading, weather)
 }
 
+// The worst case agrees with each listed case's own verdict. If it holds, so does that case, with
+// at least as much margin, and with the same if it's named.
+pub proof fn worst_case_covers_each_case(
+  index: Index,
+  names: [Text],
+  name: Text,
+  heading: F64,
+  weather: Weather,
+) {
+  require names.has(name)
+  claim if index.worst_verdict(names, heading, weather) returns worst
+      and index.verdict(name, heading, weather) returns alone {
+    match (worst, alone) {
+      (:holds(least), :holds(own)) => least.margin.wind_limit <= own.wind_limit
+        and (least.margin.wind_limit == own.wind_limit)
+          == (least.margin.is_top_of_grid or least.limiting_cases.has(name))
+      (:loses_position(losing), :holds(_)) => not losing.has(name)
+      (:loses_position(losing), :loses_position) => losing.has(name)
+      (:not_simulated, :not_simulated) => true
+      else => false
+    }
+  }
+
+  grids.axis_rises(index.grid.winds)
+}
+
+// No capability is lost: the ship only loses position or margin by a case that's listed.
+pub proof fn worst_case_is_a_listed_case(
+  index: Index,
+  names: [Text],
+  heading: F64,
+  weather: Weather,
+) {
+  claim if index.worst_verdict(names, heading, weather) returns worst {
+    match worst {
+      :holds(least) => (least.margin.is_top_of_grid or least.limiting_cases.size > 0)
+        and every name in least.limiting_cases { names.has(name) }
+      :loses_position(losing) => losing.size > 0 and every name in losing { names.has(name) }
+      :not_simulated => true
+    }
+  }
+}
+
+// The worst-case best headings are just the grid's that hold, each as its verdict gives it.
+pub proof fn best_headings_are_those_that_hold(
+  index: Index,
+  names: [Text],
+  at: Size,
+  weather: Weather,
+) {
+  require at < index.grid.headings.size
+
+  spec heading = index.grid.headings[at]
+  claim if index.worst_best_headings(names, weather) returns some(choices)
+      and index.worst_verdict(names, heading, weather) returns verdict {
+    (verdict is :holds(_)) == choices.any(choice => choice.heading == heading)
+      and every choice in choices {
+        if choice.heading == heading {
+          verdict is :holds(worst) and worst.margin.wind_limit == choice.worst.margin.wind_limit
+        }
+      }
+  }
+
+  grids.axis_rises(index.grid.headings)
+}
+
 // A function that takes a closure is proved for those that this package passes it, such as these.
 pub fn filled_up_to(grid: grids.Grid, limit: F64) -> Table {
   Table.filled_by(grid, (_, weather) => weather.wind <= limit)

@@ -361,8 +361,22 @@ inline fn Chain.follow(self, current: Size, edit position: Int, edit height: Int
 
 // Returns every heading's height at one current, in one walk.
 pub fn Chain.heights_at(self, current: Size) -> List<Size> {
+  proved require @headings > 0 and current < @shape.currents
+  claim never panics
+  claim result.size == @headings
+  claim every heading, height in result { height == @height(heading, current) <= @shape.winds }
+
   var heights = List.filled(@headings, Size(0))
-  @each_height(0, @headings - 1, current, (heading, height) => { heights[heading] = height })
+  spec var next = 0
+  @each_height(0, @headings - 1, current, (heading, height) => {
+    invariant heights.size == @headings
+      and every done in 0..next { heights[done] == @height(done, current) <= @shape.winds }
+
+    prove heading == next and height == @height(heading, current)
+    heights[heading] = height
+    spec next += 1
+  })
+
   heights
 }
 

@@ -37,6 +37,18 @@ pub fn Index.worst_verdict(
   heading: F64,
   weather: Weather,
 ) -> WorstVerdict fails NoCases | UnknownCase | BadReading {
+  claim never panics except [spare_wind]
+  claim terminates
+  claim succeeds == (@is_list(failure_cases) and heading.is_finite() and grids.is_readable(weather))
+  claim if succeeds {
+    if grids.round_weather(@grid, weather) is some(levels)
+        and grids.headings_around(@grid, heading) is some((from, to)) {
+      @is_worst_verdict(result, failure_cases, from, to, levels, weather.wind)
+    } else {
+      result is :not_simulated
+    }
+  }
+
   listed = @positions_of(failure_cases)
   around = grids.headings_around(@grid, heading)
   levels = grids.round_weather(@grid, weather) else return :not_simulated
@@ -51,18 +63,32 @@ pub fn Index.worst_best_headings(
   failure_cases: [Text],
   weather: Weather,
 ) -> List<WorstChoice>? fails NoCases | UnknownCase | BadReading {
+  claim never panics except [spare_wind]
+  claim terminates
+  claim succeeds == (@is_list(failure_cases) and grids.is_readable(weather))
+  claim if succeeds { (result is none) == @grid.is_exceeded_by(weather) }
+  claim if succeeds and result is some(choices) { is_most_margin_first(choices) }
+  claim if succeeds
+      and result is some(choices)
+      and grids.round_weather(@grid, weather) is some(levels) {
+    @are_worst_choices(choices, failure_cases, levels, weather.wind)
+  }
+
   listed = @positions_of(failure_cases)
   levels = try grids.round_weather(@grid, weather)
 
   rows = @height_rows(listed, levels)
   lowest = lowest_in_each_column(rows)
-  var ranked = List<Size>()
-  for at, height in lowest {
-    if levels.wind < height { ranked.push(at) }
+  prove @are_worst_heights(lowest, failure_cases, levels)
+  ranked = ranked_above(lowest, levels.wind)
+  choices = ranked.map(at => @worst_choice(listed, rows, at, lowest[at], weather.wind))
+  proof grids.axis_rises(@grid.winds)
+  proof grids.axis_rises(@grid.headings)
+  prove every i, choice in choices {
+    @is_worst_margin(choice.worst, failure_cases, ranked[i], ranked[i], levels, weather.wind)
   }
 
-  ranked.sort_by_int(at => @grid.winds.size - lowest[at])
-  ranked.map(at => @worst_choice(listed, rows, at, lowest[at], weather.wind))
+  choices
 }
 
 // Gives the worst-case verdict at the ship's heading. If that holds, it also gives the widest
@@ -90,6 +116,10 @@ pub fn Index.safe_sector(self, failure_cases: [Text], heading: F64, weather: Wea
 
 // Returns where the named cases are in the index, in rising order and each once.
 fn Index.positions_of(self, names: [Text]) -> List<Size> fails NoCases | UnknownCase {
+  claim never panics
+  claim succeeds == @is_list(names)
+  claim if succeeds { @are_positions(result, names) }
+
   if names.is_empty() { fail NoCases {} }
   if names.filter(name => not @cases.has(name)).min() is some(name) { fail UnknownCase { name } }
 
@@ -107,6 +137,17 @@ fn Index.worst_between(
   levels: grids.Levels,
   wind: F64,
 ) -> WorstVerdict {
+  proved require @is_selection(listed)
+  proved require before < @grid.headings.size
+    and after < @grid.headings.size
+    and is_within(levels, @grid)
+  claim never panics except [spare_wind]
+  claim every names: List<Text> {
+    if @are_positions(listed, names) {
+      @is_worst_verdict(result, names, before, after, levels, wind)
+    }
+  }
+
   heights = @heights_between(listed, before, after, levels)
   lowest = heights.min() else panic("a case is listed")
   if levels.wind < lowest {
@@ -124,21 +165,77 @@ fn Index.heights_between(
   after: Size,
   levels: grids.Levels,
 ) -> List<Size> {
+  proved require @is_selection(listed)
+  proved require before < @grid.headings.size
+    and after < @grid.headings.size
+    and is_within(levels, @grid)
+  claim never panics
+  claim result.size == listed.size and every i, at in listed {
+    result[i] == @height_between(@cases.key_at(at), before, after, levels)
+      and result[i] <= @grid.winds.size
+  }
+
   listed.map(at => @cases.value_at(at)[levels.wave].lower_height(before, after, levels.current))
 }
 
 // Returns a row for each listed case, with its height at each heading.
 fn Index.height_rows(self, listed: [Size], levels: grids.Levels) -> List<List<Size>> {
+  proved require @is_selection(listed) and is_within(levels, @grid)
+  claim never panics
+  claim @are_rows(result, listed, levels)
+
   listed.map(at => @cases.value_at(at)[levels.wave].heights_at(levels.current))
 }
 
 fn lowest_in_each_column(rows: [List<Size>]) -> List<Size> {
+  proved require rows.size > 0 and every row in rows { row.size == rows[0].size }
+  claim never panics
+  claim result.size == rows[0].size
+    and every at, height in result { is_lowest(rows, rows.size, at, height) }
+
   var lowest = copy rows[0]
-  for row in rows[1..] {
-    for at, height in row { lowest[at] = min(lowest[at], height) }
+  for i in 1..rows.size {
+    invariant lowest.size == rows[0].size
+      and every at, height in lowest { is_lowest(rows, i, at, height) }
+
+    for at, height in rows[i] {
+      invariant lowest.size == rows[0].size and every other, low in lowest {
+        is_lowest(rows, if other < at { i + 1 } else { i }, other, low)
+      }
+
+      lowest[at] = min(lowest[at], height)
+    }
   }
 
   lowest
+}
+
+// Returns the positions of the heights that are above a level, highest first.
+fn ranked_above(heights: [Size], level: Size) -> List<Size> {
+  claim never panics
+  claim every at in result { at < heights.size and level < heights[at] }
+  claim every at, height in heights { height <= level or result.has(at) }
+  claim every j in 0..result.size {
+    every i in 0..j {
+      heights[result[i]] > heights[result[j]]
+        or (heights[result[i]] == heights[result[j]] and result[i] < result[j])
+    }
+  }
+
+  var ranked = List<Size>()
+  for at, height in heights {
+    invariant ranked.size <= at
+      and every earlier in ranked { earlier < at and level < heights[earlier] }
+    invariant every earlier in 0..at { heights[earlier] <= level or ranked.has(earlier) }
+    invariant every j in 0..ranked.size {
+      every i in 0..j { ranked[i] < ranked[j] }
+    }
+
+    if level < height { ranked.push(at) }
+  }
+
+  ranked.sort_by_int(at => -heights[at])
+  ranked
 }
 
 fn Index.worst_choice(
@@ -149,6 +246,23 @@ fn Index.worst_choice(
   lowest: Size,
   wind: F64,
 ) -> WorstChoice {
+  proved require @is_selection(listed)
+    and rows.size == listed.size
+    and every row in rows { at < row.size }
+  proved require at < @grid.headings.size and 0 < lowest <= @grid.winds.size
+  claim never panics except [spare_wind]
+  claim identical(result.heading, @grid.headings[at])
+  claim is_margin(result.worst.margin, @grid.winds, lowest, wind)
+  claim every names: List<Text> {
+    every levels: grids.Levels {
+      if @are_positions(listed, names)
+          and @are_rows(rows, listed, levels)
+          and levels.wind < lowest == @worst_height(names, at, levels) {
+        @is_worst_margin(result.worst, names, at, at, levels, wind)
+      }
+    }
+  }
+
   worst = @worst_margin(listed, i => rows[i][at], lowest, wind)
   WorstChoice { heading: @grid.headings[at], worst }
 }
@@ -170,8 +284,23 @@ fn Index.worst_margin(
 
 // Names the listed cases whose height is at most `most`.
 fn Index.names_up_to(self, listed: [Size], height_of: fn(Size) -> Size, most: Size) -> List<Text> {
+  proved require @is_selection(listed)
+  claim every name in result {
+    any i, at in listed { name == @cases.key_at(at) and height_of(i) <= most }
+  }
+
+  claim every i, at in listed { height_of(i) > most or result.has(@cases.key_at(at)) }
+  claim @are_in_order(result)
+
   var names = List<Text>()
   for i, at in listed {
+    invariant every name in names {
+      any j in 0..i { name == @cases.key_at(listed[j]) and height_of(j) <= most }
+    }
+
+    invariant every j in 0..i { height_of(j) > most or names.has(@cases.key_at(listed[j])) }
+    invariant @are_in_order(names) and names.size <= i
+
     if height_of(i) <= most { names.push(@cases.key_at(at)) }
   }
 

@@ -1,0 +1,45 @@
+// What the proofs in worst_case.stet need on the way to its claims.
+
+part of holdfast
+
+// Whether these are some cases' positions in the index, in rising order.
+spec fn Index.is_selection(self, listed: [Size]) -> Bool {
+  listed.size > 0 and (every at in listed { at < @cases.size }) and every j in 0..listed.size {
+    every i in 0..j { listed[i] < listed[j] }
+  }
+}
+
+spec fn Index.are_positions(self, listed: [Size], names: [Text]) -> Bool {
+  @is_selection(listed)
+    and (every at in listed { names.has(@cases.key_at(at)) })
+    and every name in names {
+      any at in listed { @cases.key_at(at) == name }
+    }
+}
+
+spec fn Index.are_rows(self, rows: [List<Size>], listed: [Size], levels: grids.Levels) -> Bool {
+  @is_selection(listed) and rows.size == listed.size and every i, row in rows {
+    row.size == @grid.headings.size and every at, height in row {
+      height <= @grid.winds.size and height == @height(@cases.key_at(listed[i]), at, levels)
+    }
+  }
+}
+
+spec fn Index.are_worst_heights(self, lowest: [Size], names: [Text], levels: grids.Levels) -> Bool {
+  lowest.size == @grid.headings.size and every at, height in lowest {
+    height <= @grid.winds.size and height == @worst_height(names, at, levels)
+  }
+}
+
+spec fn is_within(levels: grids.Levels, grid: Grid) -> Bool {
+  levels.wind < grid.winds.size
+    and levels.current < grid.currents.size
+    and levels.wave < grid.waves.size
+}
+
+// Whether this is the lowest height in one column of the first `count` rows.
+spec fn is_lowest(rows: [List<Size>], count: Int, at: Int, height: Int) -> Bool {
+  0 <= count <= rows.size
+    and (every i in 0..count { 0 <= at < rows[i].size and height <= rows[i][at] })
+    and any i in 0..count { height == rows[i][at] }
+}

@@ -1,0 +1,133 @@
+// The terms in which worst_case.stet makes its claims. They speak of stored heights, and
+// proved.stet ties them to what `verdict` says of each case.
+
+part of holdfast
+
+spec fn Index.is_list(self, names: [Text]) -> Bool {
+  names.size > 0 and every name in names { @has_case(name) }
+}
+
+// How many of the grid's winds a case takes at one of its headings, in this current and these
+// waves.
+spec fn Index.height(self, name: Str, at: Int, levels: grids.Levels) -> Int {
+  chains = @cases.get(name) else return 0
+  if levels.wave < chains.size { chains[levels.wave].height(at, levels.current) } else { 0 }
+}
+
+spec fn Index.height_between(self, name: Str, from: Int, to: Int, levels: grids.Levels) -> Int {
+  min(@height(name, from, levels), @height(name, to, levels))
+}
+
+// The lowest height of any listed case, at one of the grid's headings.
+spec fn Index.worst_height(self, names: [Text], at: Int, levels: grids.Levels) -> Int {
+  claim every name in names { result <= @height(name, at, levels) }
+  claim names.size == 0 or any name in names { result == @height(name, at, levels) }
+
+  last = names.last() else return 0
+  if names.size == 1 { return @height(last, at, levels) }
+  min(@worst_height(names[..names.size - 1], at, levels), @height(last, at, levels))
+}
+
+// Whether `shown` has just the listed cases whose height is at most `most`, in the order that they
+// were added and each once.
+spec fn Index.are_named(
+  self,
+  shown: [Text],
+  names: [Text],
+  from: Int,
+  to: Int,
+  levels: grids.Levels,
+  most: Int,
+) -> Bool {
+  (every name in shown {
+    names.has(name) and @height_between(name, from, to, levels) <= most
+  })
+    and (every name in names {
+      @height_between(name, from, to, levels) > most or shown.has(name)
+    })
+    and @are_in_order(shown)
+}
+
+spec fn Index.are_in_order(self, shown: [Text]) -> Bool {
+  every i in 1..shown.size {
+    @cases.position(shown[i - 1]) is some(earlier)
+      and @cases.position(shown[i]) is some(later)
+      and earlier < later
+  }
+}
+
+// Whether every listed case holds between two headings, and this is the lowest one's margin.
+spec fn Index.is_worst_margin(
+  self,
+  shown: WorstMargin,
+  names: [Text],
+  from: Int,
+  to: Int,
+  levels: grids.Levels,
+  wind: F64,
+) -> Bool {
+  lowest = min(@worst_height(names, from, levels), @worst_height(names, to, levels))
+  levels.wind < lowest
+    and is_margin(shown.margin, @grid.winds, lowest, wind)
+    and if shown.margin.is_top_of_grid {
+      shown.limiting_cases.size == 0
+    } else {
+      @are_named(shown.limiting_cases, names, from, to, levels, lowest)
+    }
+}
+
+// Whether this is the verdict for a heading and weather that were simulated.
+spec fn Index.is_worst_verdict(
+  self,
+  shown: WorstVerdict,
+  names: [Text],
+  from: Int,
+  to: Int,
+  levels: grids.Levels,
+  wind: F64,
+) -> Bool {
+  match shown {
+    :holds(worst) => @is_worst_margin(worst, names, from, to, levels, wind)
+    :loses_position(losing) =>
+      losing.size > 0 and @are_named(losing, names, from, to, levels, levels.wind)
+    :not_simulated => false
+  }
+}
+
+// Whether each choice holds with its margin, and no heading at which every case holds is left out.
+spec fn Index.are_worst_choices(
+  self,
+  choices: [WorstChoice],
+  names: [Text],
+  levels: grids.Levels,
+  wind: F64,
+) -> Bool {
+  (every choice in choices { @is_worst_choice(choice, names, levels, wind) })
+    and every at, heading in @grid.headings {
+      if levels.wind < @worst_height(names, at, levels) {
+        any choice in choices { choice.heading == heading }
+      }
+    }
+}
+
+spec fn Index.is_worst_choice(
+  self,
+  choice: WorstChoice,
+  names: [Text],
+  levels: grids.Levels,
+  wind: F64,
+) -> Bool {
+  any at, heading in @grid.headings {
+    choice.heading == heading and @is_worst_margin(choice.worst, names, at, at, levels, wind)
+  }
+}
+
+spec fn is_most_margin_first(choices: [WorstChoice]) -> Bool {
+  every j, later in choices {
+    every earlier in choices[..j] {
+      earlier.worst.margin.wind_limit > later.worst.margin.wind_limit
+        or (earlier.worst.margin.wind_limit == later.worst.margin.wind_limit
+          and earlier.heading < later.heading)
+    }
+  }
+}
