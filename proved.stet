@@ -5,6 +5,7 @@ import ./holdfast { Cell, Choice, Index, Table, Verdict, Weather }
 import ./src/boundary
 import ./src/grid as grids
 import ./src/rules
+import ./src/turning
 
 // Adds a failure case to any index, then adds another, saves the index and loads it.
 fn delivered(take index: Index, name: Str, results: Table, later: (Text, Table)) -> Index {
@@ -190,6 +191,87 @@ pub proof fn best_headings_are_those_that_hold(
   }
 
   grids.axis_rises(index.grid.headings)
+}
+
+// The safe sector's verdict is the worst-case one.
+pub proof fn sector_starts_from_the_verdict(
+  index: Index,
+  names: [Text],
+  heading: F64,
+  weather: Weather,
+) {
+  claim if index.safe_sector(names, heading, weather) returns outlook
+      and index.worst_verdict(names, heading, weather) returns verdict {
+    match (outlook.verdict, verdict) {
+      (:holds(shown), :holds(worst)) => shown.margin.wind_limit == worst.margin.wind_limit
+      (:loses_position(_), :loses_position(_)) | (:not_simulated, :not_simulated) => true
+      else => false
+    }
+  }
+}
+
+// Each listed case holds at every heading in the sector.
+pub proof fn whole_sector_holds(
+  index: Index,
+  names: [Text],
+  name: Text,
+  heading: F64,
+  other: F64,
+  weather: Weather,
+) {
+  require names.has(name), 0.0 <= heading < 360.0
+  claim if index.safe_sector(names, heading, weather) returns outlook
+      and index.verdict(name, other, weather) returns verdict {
+    if outlook.sector is some(sector) and turning.is_inside(sector, other) { verdict is :holds(_) }
+  }
+
+  prove if index.safe_sector(names, heading, weather) returns outlook
+      and outlook.sector is some(sector)
+      and turning.is_inside(sector, other) {
+    grids.headings_around(index.grid, other) is not none
+  }
+}
+
+// No wider arc holds: past either end, the ship holds nowhere before the grid's next heading.
+pub proof fn no_wider_sector_holds(
+  index: Index,
+  names: [Text],
+  heading: F64,
+  other: F64,
+  weather: Weather,
+) {
+  require 0.0 <= heading < 360.0
+  claim if index.safe_sector(names, heading, weather) returns outlook
+      and index.worst_verdict(names, other, weather) returns verdict {
+    if outlook.sector is some(sector) and turning.is_beside(sector, index.grid.headings, other) {
+      verdict is not :holds(_)
+    }
+  }
+
+  neighbors_are_unique(index.grid.headings, index.grid.headings, other)
+}
+
+// At each heading on an advised turn, every listed case holds, up to at least the ship's limit now.
+pub proof fn no_turn_makes_things_worse(
+  index: Index,
+  names: [Text],
+  name: Text,
+  heading: F64,
+  other: F64,
+  weather: Weather,
+) {
+  require names.has(name), 0.0 <= heading < 360.0
+  claim if index.safe_sector(names, heading, weather) returns outlook
+      and index.verdict(name, other, weather) returns verdict {
+    if outlook.advice is some(:turn(turn))
+        and turning.is_swept(heading, turn.degrees, turn.to.heading, other) {
+      outlook.verdict is :holds(now)
+        and verdict is :holds(margin)
+        and margin.wind_limit >= now.margin.wind_limit
+    }
+  }
+
+  grids.axis_rises(index.grid.winds)
 }
 
 // A function that takes a closure is proved for those that this package passes it, such as these.

@@ -226,6 +226,9 @@ pub fn wrap(heading: F64) -> F64 {
 // Whether the headings between one of the grid's and the next, going around the circle, are
 // answered.
 pub fn is_narrow_gap(grid: Grid, from: Size) -> Bool {
+  proved require from < grid.headings.size
+  claim result == not is_wide_after(grid.headings, from)
+
   headings = grid.headings
   end = if from == headings.size - 1 { headings[0] + 360.0 } else { headings[from + 1] }
   end - headings[from] < wide_gap
@@ -239,8 +242,15 @@ spec fn next_heading(headings: [F64], from: Int) -> Int {
   if from == headings.size - 1 { 0 } else { from + 1 }
 }
 
+pub spec fn is_wide_after(headings: [F64], from: Int) -> Bool {
+  if not (0 <= from < headings.size) { return true }
+  to = next_heading(headings, from)
+  end = if to > from { headings[to] } else { headings[to] + 360.0 }
+  not (end - headings[from] < 30.05)
+}
+
 // Whether a heading is off the grid, between two values that are 30.05° or more apart.
-spec fn is_in_wide_gap(headings: [F64], from: Int, to: Int, heading: F64) -> Bool {
+pub spec fn is_in_wide_gap(headings: [F64], from: Int, to: Int, heading: F64) -> Bool {
   if not is_between(headings, from, to, heading) or heading == headings[from] { return false }
   end = if to > from { headings[to] } else { headings[to] + 360.0 }
   not (end - headings[from] < 30.05)
@@ -254,4 +264,23 @@ pub spec fn is_between(headings: [F64], from: Int, to: Int, heading: F64) -> Boo
   is_across_zero =
     from == headings.size - 1 and to == 0 and (heading > headings[from] or heading < headings[to])
   is_on_grid or is_inside or is_across_zero
+}
+
+// Whether a heading is met in going through rising degrees from one heading to another.
+pub spec fn is_on_arc(from: F64, to: F64, heading: F64) -> Bool {
+  0.0 <= heading < 360.0
+    and if from <= to { from <= heading <= to } else { from <= heading or heading <= to }
+}
+
+// Whether a heading is past one of the grid's, and short of the next.
+pub spec fn is_just_after(headings: [F64], end: F64, heading: F64) -> Bool {
+  0.0 <= heading < 360.0
+    and heading != end
+    and every other in headings { other == end or not is_on_arc(end, heading, other) }
+}
+
+pub spec fn is_just_before(headings: [F64], end: F64, heading: F64) -> Bool {
+  0.0 <= heading < 360.0
+    and heading != end
+    and every other in headings { other == end or not is_on_arc(heading, end, other) }
 }

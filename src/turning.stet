@@ -1,5 +1,7 @@
 // Where a ship can turn, given a staircase's height at each of the grid's headings.
 
+part proofs/turning
+
 import ./grid as grids { Grid }
 
 // An arc runs from its first heading through rising degrees to its second, across north if need be.
@@ -8,10 +10,92 @@ pub type Sector = arc(F64, F64) | whole_circle
 
 type Way = rising | falling
 
+// Whether a heading isn't in a wide gap, and the heights on both sides of it are at least `least`.
+pub spec fn is_clear(headings: [F64], heights: [Size], heading: F64, least: Int) -> Bool {
+  heights.size == headings.size and every from in 0..headings.size {
+    every to in 0..headings.size {
+      if grids.is_between(headings, from, to, heading) {
+        not grids.is_in_wide_gap(headings, from, to, heading)
+          and heights[from] >= least
+          and heights[to] >= least
+      }
+    }
+  }
+}
+
+// Whether the grid's positions from `first` through rising degrees to `last` have no wide gap
+// between them, and no height under `least`.
+pub spec fn is_open(headings: [F64], heights: [Size], first: Int, last: Int, least: Int) -> Bool {
+  heights.size == headings.size
+    and 0 <= first < heights.size
+    and 0 <= last < heights.size
+    and every at, height in heights {
+      if is_in_run(first, last, at) {
+        height >= least and (at == last or not grids.is_wide_after(headings, at))
+      }
+    }
+}
+
+spec fn is_in_run(first: Int, last: Int, at: Int) -> Bool {
+  if first <= last { first <= at <= last } else { first <= at or at <= last }
+}
+
+pub spec fn is_inside(sector: Sector, heading: F64) -> Bool {
+  match sector {
+    :arc(from, to) => grids.is_on_arc(from, to, heading)
+    :whole_circle => 0.0 <= heading < 360.0
+  }
+}
+
+// Whether a heading is past an end of the sector, and short of the next of the grid's.
+pub spec fn is_beside(sector: Sector, headings: [F64], heading: F64) -> Bool {
+  sector is :arc(from, to)
+    and (grids.is_just_before(headings, from, heading)
+      or grids.is_just_after(headings, to, heading))
+}
+
+// Whether a turn takes the ship through another heading. Its own and the last one both count.
+pub spec fn is_swept(heading: F64, degrees: F64, target: F64, other: F64) -> Bool {
+  if degrees > 0.0 {
+    grids.is_on_arc(heading, target, other)
+  } else {
+    grids.is_on_arc(target, heading, other)
+  }
+}
+
 // Returns the widest arc around two neighbors that has no wide gap, and no height under `least`.
 pub fn sector(grid: Grid, heights: [Size], before: Size, after: Size, least: Size) -> Sector {
+  proved require is_open(grid.headings, heights, before, after, least)
+  proved require after == before or after == next_to(before, :rising, heights.size)
+  claim never panics
+  claim if result is :arc(from, to) { grid.headings.has(from) and grid.headings.has(to) }
+  claim every heading: F64 {
+    if 0.0 <= heading < 360.0
+        and grids.is_between(grid.headings, before, after, heading)
+        and not grids.is_in_wide_gap(grid.headings, before, after, heading) {
+      is_inside(result, heading)
+    }
+  }
+
+  claim every heading: F64 {
+    if is_inside(result, heading) { is_clear(grid.headings, heights, heading, least) }
+  }
+
+  claim every heading: F64 {
+    if is_beside(result, grid.headings, heading) {
+      not is_clear(grid.headings, heights, heading, least)
+    }
+  }
+
+  proof grids.axis_rises(grid.headings)
   first = last_reached(grid, heights, before, :falling, least) else return :whole_circle
   last = last_reached(grid, heights, after, :rising, least) else return :whole_circle
+  prove is_open(grid.headings, heights, first, last, least)
+  prove is_in_run(first, last, before) and is_in_run(first, last, after)
+  prove before == after or before != last
+  proof open_is_clear(grid, heights, first, last, least)
+  proof stop_is_an_end(grid, heights, first, :falling, least)
+  proof stop_is_an_end(grid, heights, last, :rising, least)
   :arc(grid.headings[first], grid.headings[last])
 }
 
@@ -25,11 +109,38 @@ pub fn best_turn(
   after: Size,
   heading: F64,
 ) -> (Size, F64)? {
+  proved require heights.size == grid.headings.size
+    and before < heights.size
+    and after < heights.size
+  spec least = min(heights[before], heights[after])
+  spec is_placed =
+    0.0 <= heading < 360.0 and is_start(grid.headings, heights, before, after, heading, least)
+  claim never panics
+  claim if result is some((at, _)) { at < heights.size and heights[at] > least }
+  claim if is_placed and result is some((at, degrees)) {
+    every other: F64 {
+      if is_swept(heading, degrees, grid.headings[at], other) {
+        is_clear(grid.headings, heights, other, least)
+      }
+    }
+  }
+
+  // No heading that can be reached is higher.
+  claim every other, height in heights {
+    if is_open(grid.headings, heights, after, other, least)
+        or is_open(grid.headings, heights, other, before, least) {
+      height <= if result is some((at, _)) { heights[at] } else { least }
+    }
+  }
+
   now = min(heights[before], heights[after])
   up = highest_reached(grid, heights, after, :rising, now)
   down = highest_reached(grid, heights, before, :falling, now)
   if heights[up] <= now and heights[down] <= now { return none }
 
+  proof grids.axis_rises(grid.headings)
+  proof open_is_clear(grid, heights, after, up, now)
+  proof open_is_clear(grid, heights, down, before, now)
   (rise, fall) = (span(heading, grid.headings[up]), span(grid.headings[down], heading))
   is_up_better = heights[up] > heights[down] or (heights[up] == heights[down] and rise <= fall)
   if is_up_better { (up, rise) } else { (down, -fall) }
@@ -38,13 +149,33 @@ pub fn best_turn(
 // Returns the degrees from one heading, rising, to another. Across north it subtracts first, which
 // is exact for a turn of up to 180°, so rounding can't part two turns that are equally long.
 fn span(from: F64, to: F64) -> F64 {
+  claim if 0.0 <= from < 360.0 and 0.0 <= to < 360.0 {
+    result >= 0.0 and (result > 0.0 or from == to)
+  }
+
   if from <= to { to - from } else { (360.0 - from) + to }
 }
 
 // Returns where a turn has to stop, or none if it can go all the way around.
 fn last_reached(grid: Grid, heights: [Size], start: Size, way: Way, least: Size) -> Size? {
+  proved require heights.size == grid.headings.size
+    and start < heights.size
+    and heights[start] >= least
+  claim never panics
+  claim if result is some(end) {
+    can_reach(grid.headings, heights, start, end, way, least)
+      and not can_step(grid.headings, heights, end, way, least)
+  } else {
+    every at, height in heights {
+      height >= least and not grids.is_wide_after(grid.headings, at)
+    }
+  }
+
   var at = start
   loop {
+    invariant can_reach(grid.headings, heights, start, at, way, least)
+    decreases steps_left(start, at, way, heights.size)
+
     next = step(grid, heights, at, way, least) else return at
     if next == start { return none }
     at = next
@@ -53,8 +184,25 @@ fn last_reached(grid: Grid, heights: [Size], start: Size, way: Way, least: Size)
 
 // Returns the first of the highest headings that a turn comes to.
 fn highest_reached(grid: Grid, heights: [Size], start: Size, way: Way, least: Size) -> Size {
+  proved require heights.size == grid.headings.size
+    and start < heights.size
+    and heights[start] >= least
+  claim never panics
+  claim can_reach(grid.headings, heights, start, result, way, least)
+  claim every other, height in heights {
+    if can_reach(grid.headings, heights, start, other, way, least) { height <= heights[result] }
+  }
+
   var at = start, highest = start
   while step(grid, heights, at, way, least) is some(next) and next != start {
+    invariant can_reach(grid.headings, heights, start, at, way, least)
+    invariant can_reach(grid.headings, heights, start, highest, way, least)
+    invariant every other, height in heights {
+      if is_passed(other, start, at, way) { height <= heights[highest] }
+    }
+
+    decreases steps_left(start, at, way, heights.size)
+
     at = next
     if heights[at] > heights[highest] { highest = at }
   }
@@ -64,6 +212,11 @@ fn highest_reached(grid: Grid, heights: [Size], start: Size, way: Way, least: Si
 
 // Returns the next heading one way, unless it's across a wide gap or its height is under `least`.
 fn step(grid: Grid, heights: [Size], at: Size, way: Way, least: Size) -> Size? {
+  proved require heights.size == grid.headings.size and at < heights.size
+  claim never panics
+  claim (result is not none) == can_step(grid.headings, heights, at, way, least)
+  claim if result is some(next) { next == next_to(at, way, heights.size) }
+
   last = heights.size - 1
   next: Size = match way {
     :rising => if at == last { 0 } else { at + 1 }

@@ -97,6 +97,53 @@ pub fn Index.worst_best_headings(
 // now. Of two that are equally short, it's the one toward rising degrees.
 pub fn Index.safe_sector(self, failure_cases: [Text], heading: F64, weather: Weather) -> Outlook
     fails NoCases | UnknownCase | BadReading {
+  spec here = grids.wrapped(heading)
+  claim never panics except [spare_wind]
+  claim terminates
+  claim succeeds == (@is_list(failure_cases) and heading.is_finite() and grids.is_readable(weather))
+  claim if succeeds {
+    (result.sector is not none) == (result.verdict is :holds(_))
+      and (result.advice is not none) == (result.verdict is :holds(_))
+  }
+
+  claim if succeeds {
+    if grids.round_weather(@grid, weather) is some(levels)
+        and grids.headings_around(@grid, heading) is some((from, to)) {
+      @is_worst_verdict(result.verdict, failure_cases, from, to, levels, weather.wind)
+    } else {
+      result.verdict is :not_simulated
+    }
+  }
+
+  claim if succeeds
+      and 0.0 <= here < 360.0
+      and result.sector is some(sector)
+      and grids.round_weather(@grid, weather) is some(levels) {
+    turning.is_inside(sector, here) and @is_widest(sector, failure_cases, levels)
+  }
+
+  claim if succeeds
+      and result.advice is some(:turn(turn))
+      and grids.round_weather(@grid, weather) is some(levels) {
+    @is_worst_choice(turn.to, failure_cases, levels, weather.wind)
+      and result.verdict is :holds(now)
+      and turn.to.worst.margin.wind_limit > now.margin.wind_limit
+  }
+
+  claim if succeeds
+      and 0.0 <= here < 360.0
+      and result.advice is some(:turn(turn))
+      and grids.round_weather(@grid, weather) is some(levels)
+      and grids.headings_around(@grid, heading) is some((from, to)) {
+    @is_harmless(
+      turn,
+      failure_cases,
+      here,
+      levels,
+      min(@worst_height(failure_cases, from, levels), @worst_height(failure_cases, to, levels)),
+    )
+  }
+
   listed = @positions_of(failure_cases)
   around = grids.headings_around(@grid, heading)
   levels = grids.round_weather(@grid, weather) else return Outlook { verdict: :not_simulated }
@@ -106,6 +153,9 @@ pub fn Index.safe_sector(self, failure_cases: [Text], heading: F64, weather: Wea
 
   rows = @height_rows(listed, levels)
   lowest = lowest_in_each_column(rows)
+  prove @are_worst_heights(lowest, failure_cases, levels)
+  proof clear_is_the_same(self, lowest, failure_cases, levels)
+  proof grids.axis_rises(@grid.winds)
   sector = turning.sector(@grid, lowest, before, after, levels.wind + 1)
   (at, degrees) = turning.best_turn(@grid, lowest, before, after, grids.wrap(heading))
     else return Outlook { verdict, sector, advice: :stay }

@@ -131,3 +131,52 @@ spec fn is_most_margin_first(choices: [WorstChoice]) -> Bool {
     }
   }
 }
+
+// Whether a heading was simulated, and every listed case is at least `least` high on both sides of
+// it.
+spec fn Index.is_clear(
+  self,
+  names: [Text],
+  heading: F64,
+  levels: grids.Levels,
+  least: Int,
+) -> Bool {
+  every from in 0..@grid.headings.size {
+    every to in 0..@grid.headings.size {
+      if grids.is_between(@grid.headings, from, to, heading) {
+        not grids.is_in_wide_gap(@grid.headings, from, to, heading)
+          and @worst_height(names, from, levels) >= least
+          and @worst_height(names, to, levels) >= least
+      }
+    }
+  }
+}
+
+// Whether every listed case holds all over the sector, and some case doesn't just past either end.
+spec fn Index.is_widest(self, sector: Sector, names: [Text], levels: grids.Levels) -> Bool {
+  (if sector is :arc(from, to) { @grid.headings.has(from) and @grid.headings.has(to) })
+    and (every other: F64 {
+      if turning.is_inside(sector, other) { @is_clear(names, other, levels, levels.wind + 1) }
+    })
+    and every other: F64 {
+      if turning.is_beside(sector, @grid.headings, other) {
+        not @is_clear(names, other, levels, levels.wind + 1)
+      }
+    }
+}
+
+// Whether a turn passes no heading at which a listed case is under the height `now`.
+spec fn Index.is_harmless(
+  self,
+  turn: Turn,
+  names: [Text],
+  heading: F64,
+  levels: grids.Levels,
+  now: Int,
+) -> Bool {
+  every other: F64 {
+    if turning.is_swept(heading, turn.degrees, turn.to.heading, other) {
+      @is_clear(names, other, levels, now)
+    }
+  }
+}

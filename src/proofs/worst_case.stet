@@ -43,3 +43,13 @@ spec fn is_lowest(rows: [List<Size>], count: Int, at: Int, height: Int) -> Bool 
     and (every i in 0..count { 0 <= at < rows[i].size and height <= rows[i][at] })
     and any i in 0..count { height == rows[i][at] }
 }
+
+proof fn clear_is_the_same(index: Index, lowest: [Size], names: [Text], levels: grids.Levels) {
+  require index.are_worst_heights(lowest, names, levels)
+  claim every heading: F64 {
+    every least: Int {
+      turning.is_clear(index.grid.headings, lowest, heading, least)
+        == index.is_clear(names, heading, levels, least)
+    }
+  }
+}

@@ -1,0 +1,94 @@
+// What the proofs in turning.stet need on the way to its claims.
+
+part of turning
+
+spec fn next_to(at: Int, way: Way, count: Int) -> Int {
+  match way {
+    :rising => if at == count - 1 { 0 } else { at + 1 }
+    :falling => if at == 0 { count - 1 } else { at - 1 }
+  }
+}
+
+spec fn can_step(headings: [F64], heights: [Size], at: Int, way: Way, least: Int) -> Bool {
+  next = next_to(at, way, heights.size)
+  0 <= next < heights.size
+    and heights[next] >= least
+    and not grids.is_wide_after(headings, if way == :rising { at } else { next })
+}
+
+// Whether a position is met in going one way from `start` to `end`.
+spec fn is_passed(at: Int, start: Int, end: Int, way: Way) -> Bool {
+  match way {
+    :rising => is_in_run(start, end, at)
+    :falling => is_in_run(end, start, at)
+  }
+}
+
+spec fn can_reach(
+  headings: [F64],
+  heights: [Size],
+  start: Int,
+  end: Int,
+  way: Way,
+  least: Int,
+) -> Bool {
+  match way {
+    :rising => is_open(headings, heights, start, end, least)
+    :falling => is_open(headings, heights, end, start, least)
+  }
+}
+
+// Whether the ship can be between these two, which are neighbors or the same.
+pub spec fn is_start(
+  headings: [F64],
+  heights: [Size],
+  before: Int,
+  after: Int,
+  heading: F64,
+  least: Int,
+) -> Bool {
+  heights.size == headings.size
+    and grids.is_between(headings, before, after, heading)
+    and not grids.is_in_wide_gap(headings, before, after, heading)
+    and heights[before] >= least
+    and heights[after] >= least
+}
+
+// Between the ends of an open run, every heading is clear, on the grid or off it.
+proof fn open_is_clear(grid: Grid, heights: [Size], first: Int, last: Int, least: Int) {
+  require is_open(grid.headings, heights, first, last, least)
+  claim every heading: F64 {
+    if grids.is_on_arc(grid.headings[first], grid.headings[last], heading) {
+      is_clear(grid.headings, heights, heading, least)
+    }
+  }
+
+  grids.axis_rises(grid.headings)
+}
+
+// Where a turn has to stop, no heading is clear from there to the next of the grid's.
+proof fn stop_is_an_end(grid: Grid, heights: [Size], at: Int, way: Way, least: Int) {
+  require heights.size == grid.headings.size, 0 <= at < heights.size
+  require not can_step(grid.headings, heights, at, way, least)
+
+  spec from = if way == :rising { at } else { next_to(at, way, heights.size) }
+  spec to = if way == :rising { next_to(at, way, heights.size) } else { at }
+  claim every heading: F64 {
+    if (if way == :rising {
+      grids.is_just_after(grid.headings, grid.headings[at], heading)
+    } else {
+      grids.is_just_before(grid.headings, grid.headings[at], heading)
+    }) {
+      grids.is_between(grid.headings, from, to, heading)
+        and not is_clear(grid.headings, heights, heading, least)
+    }
+  }
+
+  grids.axis_rises(grid.headings)
+}
+
+// How many steps are left before a turn is back at its start.
+spec fn steps_left(start: Int, at: Int, way: Way, count: Int) -> Int {
+  ahead = if way == :rising { start - at } else { at - start }
+  if ahead > 0 { ahead } else { ahead + count }
+}
