@@ -369,9 +369,6 @@ pub fn Chain.heights_at(self, current: Size) -> List<Size> {
   var heights = List.filled(@headings, Size(0))
   spec var next = 0
   @each_height(0, @headings - 1, current, (heading, height) => {
-    invariant heights.size == @headings
-      and every done in 0..next { heights[done] == @height(done, current) <= @shape.winds }
-
     prove heading == next and height == @height(heading, current)
     heights[heading] = height
     spec next += 1

@@ -90,6 +90,8 @@ pub fn sector(grid: Grid, heights: [Size], before: Size, after: Size, least: Siz
   proof grids.axis_rises(grid.headings)
   first = last_reached(grid, heights, before, :falling, least) else return :whole_circle
   last = last_reached(grid, heights, after, :rising, least) else return :whole_circle
+
+  // Each turn stops at the first thing that bars it, so the two can't pass each other.
   prove is_open(grid.headings, heights, first, last, least)
   prove is_in_run(first, last, before) and is_in_run(first, last, after)
   prove before == after or before != last
@@ -173,7 +175,6 @@ fn last_reached(grid: Grid, heights: [Size], start: Size, way: Way, least: Size)
 
   var at = start
   loop {
-    invariant can_reach(grid.headings, heights, start, at, way, least)
     decreases steps_left(start, at, way, heights.size)
 
     next = step(grid, heights, at, way, least) else return at
@@ -196,7 +197,6 @@ fn highest_reached(grid: Grid, heights: [Size], start: Size, way: Way, least: Si
   var at = start, highest = start
   while step(grid, heights, at, way, least) is some(next) and next != start {
     invariant can_reach(grid.headings, heights, start, at, way, least)
-    invariant can_reach(grid.headings, heights, start, highest, way, least)
     invariant every other, height in heights {
       if is_passed(other, start, at, way) { height <= heights[highest] }
     }

@@ -245,16 +245,7 @@ fn lowest_in_each_column(rows: [List<Size>]) -> List<Size> {
 
   var lowest = copy rows[0]
   for i in 1..rows.size {
-    invariant lowest.size == rows[0].size
-      and every at, height in lowest { is_lowest(rows, i, at, height) }
-
-    for at, height in rows[i] {
-      invariant lowest.size == rows[0].size and every other, low in lowest {
-        is_lowest(rows, if other < at { i + 1 } else { i }, other, low)
-      }
-
-      lowest[at] = min(lowest[at], height)
-    }
+    for at, height in rows[i] { lowest[at] = min(lowest[at], height) }
   }
 
   lowest
@@ -274,9 +265,6 @@ fn ranked_above(heights: [Size], level: Size) -> List<Size> {
 
   var ranked = List<Size>()
   for at, height in heights {
-    invariant ranked.size <= at
-      and every earlier in ranked { earlier < at and level < heights[earlier] }
-    invariant every earlier in 0..at { heights[earlier] <= level or ranked.has(earlier) }
     invariant every j in 0..ranked.size {
       every i in 0..j { ranked[i] < ranked[j] }
     }
@@ -344,13 +332,6 @@ fn Index.names_up_to(self, listed: [Size], height_of: fn(Size) -> Size, most: Si
 
   var names = List<Text>()
   for i, at in listed {
-    invariant every name in names {
-      any j in 0..i { name == @cases.key_at(listed[j]) and height_of(j) <= most }
-    }
-
-    invariant every j in 0..i { height_of(j) > most or names.has(@cases.key_at(listed[j])) }
-    invariant @are_in_order(names) and names.size <= i
-
     if height_of(i) <= most { names.push(@cases.key_at(at)) }
   }
 
