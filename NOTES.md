@@ -1,7 +1,11 @@
 # Notes
 
 ## Open questions about the spec
-None.
+- **What if the nearest heading that has enough can't be reached safely?** The ticket says to advise
+  the nearest, but the way there may break rule 12, which the ticket doesn't name. Rule 12 is kept,
+  and nearness is the length of a turn that it allows. So the advice may be a farther heading, or
+  the long way round. If no heading that has enough can be reached, the advice is what it is with no
+  figure, which may be to stay. Is that what's wanted?
 
 ## Rules that must always hold
 1. I'm never told that the ship holds where the table says that it fails, in that weather or in any
@@ -22,6 +26,9 @@ None.
 11. Every heading in my sector holds for every listed case, and no wider arc does.
 12. An advised turn never takes me through a heading that loses position, isn't simulated or has a
     lower wind limit than I have now.
+13. If I say how much wind to spare is enough, I'm never told to turn when I already have it.
+14. The figure only changes the advice. If I give none, I'm advised to go for the highest limit, and
+    my program has no error about a figure to handle.
 
 ## Other rules that a user would notice
 - A heading outside 0° to 360° is wrapped in floating point, so it may land a hair beside a grid
@@ -30,6 +37,9 @@ None.
   fall on either side of the limit. 0° to 30.05° is too wide, but 10° to 40.05° is a hair under.
 - Turns are measured as floats too, so two that are written as equally long may not tie. From 0°,
   352.8° is a hair nearer than 7.2°.
+- The figure that's enough is compared with a margin's `extra_wind` as a float. In a wind of 0.1, a
+  limit of 0.3 is a hair short of having 0.2 to spare.
+- A bad figure is reported before a bad list or a broken reading.
 - No failure case is taken to be worse than another. Each is a name, and is answered from its own
   table.
 - A question about a list checks the list before the readings. Of several unknown names, it reports
