@@ -89,7 +89,7 @@ fn check_axis(axis: Axis, values: [F64]) fails BadGrid {
   }
 }
 
-fn is_magnitude(value: F64) -> Bool { value.is_finite() and value >= 0.0 }
+pub fn is_magnitude(value: F64) -> Bool { value.is_finite() and value >= 0.0 }
 
 pub fn Grid.cell_count(self) -> Size {
   claim result == @headings.size * @waves.size * @currents.size * @winds.size

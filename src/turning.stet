@@ -148,6 +148,36 @@ pub fn best_turn(
   if is_up_better { (up, rise) } else { (down, -fall) }
 }
 
+// Returns the shortest turn to a heading that's marked in `is_goal`, in the form of `best_turn` and
+// by the same ways. It's none if no goal can be reached.
+pub fn nearest_turn(
+  grid: Grid,
+  heights: [Size],
+  is_goal: [Bool],
+  before: Size,
+  after: Size,
+  heading: F64,
+) -> (Size, F64)? {
+  proved require heights.size == grid.headings.size
+    and is_goal.size == heights.size
+    and before < heights.size
+    and after < heights.size
+
+  now = min(heights[before], heights[after])
+  rising = first_goal(grid, heights, is_goal, after, :rising, now)
+  falling = first_goal(grid, heights, is_goal, before, :falling, now)
+  match (rising, falling) {
+    (some(up), some(down)) => {
+      (rise, fall) = (span(heading, grid.headings[up]), span(grid.headings[down], heading))
+      is_up_better = rise < fall or (rise == fall and heights[up] >= heights[down])
+      if is_up_better { (up, rise) } else { (down, -fall) }
+    }
+    (some(up), none) => (up, span(heading, grid.headings[up]))
+    (none, some(down)) => (down, -span(grid.headings[down], heading))
+    (none, none) => none
+  }
+}
+
 // Returns the degrees from one heading, rising, to another. Across north it subtracts first, which
 // is exact for a turn of up to 180°, so rounding can't part two turns that are equally long.
 fn span(from: F64, to: F64) -> F64 {
@@ -208,6 +238,32 @@ fn highest_reached(grid: Grid, heights: [Size], start: Size, way: Way, least: Si
   }
 
   highest
+}
+
+// Returns the first goal that a turn comes to, or none if it has to stop or comes back to its
+// start.
+fn first_goal(
+  grid: Grid,
+  heights: [Size],
+  is_goal: [Bool],
+  start: Size,
+  way: Way,
+  least: Size,
+) -> Size? {
+  proved require heights.size == grid.headings.size
+    and is_goal.size == heights.size
+    and start < heights.size
+    and heights[start] >= least
+
+  var at = start
+  while not is_goal[at] {
+    decreases steps_left(start, at, way, heights.size)
+
+    at = try step(grid, heights, at, way, least)
+    if at == start { return none }
+  }
+
+  at
 }
 
 // Returns the next heading one way, unless it's across a wide gap or its height is under `least`.

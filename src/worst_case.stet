@@ -29,6 +29,14 @@ NoCases is Shown {
   fn text(self) -> Text { "the list of failure cases is empty" }
 }
 
+pub data BadEnough {}
+
+BadEnough is Shown {
+  fn text(self) -> Text {
+    "the wind to spare that's enough has to be finite and not negative"
+  }
+}
+
 // Says whether the ship holds its position whichever of these failures comes. Here and in the other
 // questions about a list, names come back in the order that they were added to the index.
 pub fn Index.worst_verdict(
@@ -144,12 +152,39 @@ pub fn Index.safe_sector(self, failure_cases: [Text], heading: F64, weather: Wea
     )
   }
 
+  @outlook(failure_cases, heading, weather, enough: none)
+}
+
+// This is `safe_sector` for a ship that only wants `enough` wind to spare. If it has that, the
+// advice is to stay. Otherwise it's the shortest turn to one of the grid's headings that does,
+// without ever having a lower limit than now. A tie goes to the higher limit, and then toward
+// rising degrees. If there's no such turn, the advice is `safe_sector`'s.
+//
+// It's a call of its own so that the callers of `safe_sector` don't have to handle BadEnough.
+pub fn Index.safe_sector_with_enough(
+  self,
+  failure_cases: [Text],
+  heading: F64,
+  weather: Weather,
+  enough: F64,
+) -> Outlook fails NoCases | UnknownCase | BadReading | BadEnough {
+  if not grids.is_magnitude(enough) { fail BadEnough {} }
+  @outlook(failure_cases, heading, weather, enough)
+}
+
+fn Index.outlook(
+  self,
+  failure_cases: [Text],
+  heading: F64,
+  weather: Weather,
+  enough: F64?,
+) -> Outlook fails NoCases | UnknownCase | BadReading {
   listed = @positions_of(failure_cases)
   around = grids.headings_around(@grid, heading)
   levels = grids.round_weather(@grid, weather) else return Outlook { verdict: :not_simulated }
   (before, after) = around else return Outlook { verdict: :not_simulated }
   verdict = @worst_between(listed, before, after, levels, weather.wind)
-  if verdict is not :holds(_) { return Outlook { verdict } }
+  :holds(now) = verdict else return Outlook { verdict }
 
   rows = @height_rows(listed, levels)
   lowest = lowest_in_each_column(rows)
@@ -157,11 +192,37 @@ pub fn Index.safe_sector(self, failure_cases: [Text], heading: F64, weather: Wea
   proof clear_is_the_same(self, lowest, failure_cases, levels)
   proof grids.axis_rises(@grid.winds)
   sector = turning.sector(@grid, lowest, before, after, levels.wind + 1)
-  (at, degrees) = turning.best_turn(@grid, lowest, before, after, grids.wrap(heading))
+  if enough is some(figure) and now.margin.extra_wind >= figure {
+    return Outlook { verdict, sector, advice: :stay }
+  }
+
+  (at, degrees) = @turn_for_more(lowest, before, after, grids.wrap(heading), weather.wind, enough)
     else return Outlook { verdict, sector, advice: :stay }
 
   to = @worst_choice(listed, rows, at, lowest[at], weather.wind)
   Outlook { verdict, sector, advice: :turn(Turn { degrees, to }) }
+}
+
+// Returns the nearest turn that gains enough, if there's a figure and such a turn, or else the
+// best.
+fn Index.turn_for_more(
+  self,
+  lowest: [Size],
+  before: Size,
+  after: Size,
+  heading: F64,
+  wind: F64,
+  enough: F64?,
+) -> (Size, F64)? {
+  if enough is some(figure) {
+    now = min(lowest[before], lowest[after])
+    gains_enough =
+      lowest.map(height => height > now and margin(@grid.winds, height, wind).extra_wind >= figure)
+    nearest = turning.nearest_turn(@grid, lowest, gains_enough, before, after, heading)
+    if nearest is not none { return nearest }
+  }
+
+  turning.best_turn(@grid, lowest, before, after, heading)
 }
 
 // Returns where the named cases are in the index, in rising order and each once.

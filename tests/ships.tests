@@ -1,6 +1,6 @@
 // Indexes with several failure cases, for the tests of the questions about a list.
 
-import holdfast { Grid, Index, Margin, Table, Weather, WorstMargin }
+import holdfast { Advice, Grid, Index, Margin, Table, Turn, Weather, WorstChoice, WorstMargin }
 import random
 import /src/helpers { rough_table, spaced }
 
@@ -20,6 +20,8 @@ pub fn index_with(headings: [F64], cases: [(Text, List<Int>)]) -> Index {
   index
 }
 
+pub fn one_case(limits: [Int]) -> Index { index_with(spaced(12, 30.0), [("pod", copy limits)]) }
+
 pub const all_three: List<Text> = ["intact", "port", "starboard"]
 
 pub fn damaged_ship() -> Index {
@@ -37,6 +39,10 @@ pub fn limited(wind_limit: F64, limiting_cases: [Text], wind: F64 = 15.0) -> Wor
   is_top_of_grid = wind_limit == 40.0
   margin = Margin { extra_wind: wind_limit - wind, wind_limit, is_top_of_grid }
   WorstMargin { margin, limiting_cases }
+}
+
+pub fn turn(degrees: F64, heading: F64, worst: WorstMargin) -> Advice {
+  :turn(Turn { degrees, to: WorstChoice { heading, worst } })
 }
 
 // Four rough failure cases, whose names aren't in alphabetical order. Headings are multiples of

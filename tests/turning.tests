@@ -1,14 +1,12 @@
 // The safe sector, and the advice on where to turn.
 
-import holdfast {
-  Advice, BadReading, Index, NoCases, Outlook, Sector, Turn, UnknownCase, Weather, WorstChoice,
-  WorstMargin,
-}
+import holdfast { Advice, BadReading, Index, NoCases, Outlook, Sector, UnknownCase, Weather }
 import random
 import /src/helpers { spaced }
 import ./plain_worst
 import ./ships {
-  all_three, damaged_ship, index_with, limited, random_list, random_ship, random_weather, wind_of,
+  all_three, damaged_ship, index_with, limited, one_case, random_list, random_ship, random_weather,
+  turn, wind_of,
 }
 
 fn outlook(index: Index, heading: F64, wind: F64 = 15.0) -> Outlook {
@@ -47,10 +45,6 @@ test "every heading of the grid holding doesn't make a whole circle" {
   expect outlook(index, each(0.0, 90.0, 150.0, 345.0)).sector == Sector.arc(150.0, 90.0)
 }
 
-fn turn(degrees: F64, heading: F64, worst: WorstMargin) -> Advice {
-  :turn(Turn { degrees, to: WorstChoice { heading, worst } })
-}
-
 test "advice, worked by hand" {
   (index, at_north) = (damaged_ship(), limited(30.0, ["port", "starboard"]))
   for heading in [45.0, 405.0, -315.0] {
@@ -71,8 +65,6 @@ test "a turn never passes a lower limit, even where the ship would hold" {
   expect outlook(index, 90.0, wind: 5.0).advice == turn(90.0, 180.0, limited(40.0, [], wind: 5.0))
   expect outlook(index, 0.0, wind: 5.0).advice == Advice.stay
 }
-
-fn one_case(limits: [Int]) -> Index { index_with(spaced(12, 30.0), [("pod", copy limits)]) }
 
 test "of equal limits, the shorter turn wins, and then the one toward rising degrees" {
   index = one_case([20, 20, 30, 20, 20, 20, 20, 20, 20, 20, 30, 20])

@@ -1,0 +1,122 @@
+// The advice for a ship that says how much wind to spare is enough.
+
+import holdfast { Advice, BadEnough, BadReading, Index, NoCases, Outlook, Sector, UnknownCase }
+import /src/helpers { spaced }
+import ./ships { index_with, limited, one_case, turn, wind_of }
+
+const both: List<Text> = ["port", "starboard"]
+
+fn working_ship() -> Index {
+  index_with(spaced(12, 30.0), [
+    ("port", [40, 40, 30, 20, 10, 10, 10, 10, 20, 20, 30, 40]),
+    ("starboard", [40, 30, 30, 20, 20, 10, 10, 10, 10, 20, 30, 30]),
+  ])
+}
+
+fn outlook(index: Index, heading: F64, enough: F64?, wind: F64 = 15.0) -> Outlook {
+  (names, weather) = (index.failure_cases(), wind_of(wind))
+  figure = enough else return index.safe_sector(names, heading, weather)
+  index.safe_sector_with_enough(names, heading, weather, figure)
+}
+
+test "a ship that has enough is told to stay" {
+  index = working_ship()
+  expect outlook(index, 60.0, enough: none).advice == turn(-60.0, 0.0, limited(40.0, []))
+  expect outlook(index, 60.0, enough: each(10.0, 15.0)).advice == Advice.stay
+  expect outlook(index, 90.0, enough: each(0.0, -0.0)).advice == Advice.stay
+}
+
+test "the figure doesn't change the sector" {
+  (index, heading) = (working_ship(), each(60.0, 90.0))
+  expect outlook(index, heading, enough: none).sector == Sector.arc(270.0, 90.0)
+  expect outlook(index, heading, enough: each(0.0, 10.0, 15.0)).sector == Sector.arc(270.0, 90.0)
+}
+
+test "the turn stops at the nearest heading that has enough" {
+  (index, worst) = (working_ship(), limited(30.0, both))
+  expect worst.margin.extra_wind == 15.0
+  expect outlook(index, 90.0, enough: 10.0).advice == turn(-30.0, 60.0, worst)
+  expect outlook(index, each(75.0, 435.0), enough: 10.0).advice == turn(-15.0, 60.0, worst)
+  expect outlook(index, 270.0, enough: 10.0).advice == turn(30.0, 300.0, worst)
+}
+
+test "exactly the figure is enough" {
+  index = working_ship()
+  expect outlook(index, 90.0, enough: 15.0).advice == turn(-30.0, 60.0, limited(30.0, both))
+  expect outlook(index, 90.0, enough: 16.0).advice == turn(-90.0, 0.0, limited(40.0, []))
+}
+
+test "if no heading has enough, the advice is for the highest limit" {
+  index = working_ship()
+  expect outlook(index, 90.0, enough: 30.0).advice == turn(-90.0, 0.0, limited(40.0, []))
+  expect outlook(index, 0.0, enough: 30.0).advice == Advice.stay
+}
+
+test "of two equal headings that are equally near, the one toward rising degrees wins" {
+  index = one_case([20, 20, 30, 20, 20, 20, 20, 20, 20, 20, 30, 20])
+  expect outlook(index, 0.0, enough: 10.0).advice == turn(60.0, 60.0, limited(30.0, ["pod"]))
+  expect outlook(index, 350.0, enough: 10.0).advice == turn(-50.0, 300.0, limited(30.0, ["pod"]))
+}
+
+test "a higher limit only wins if it's as near" {
+  index = one_case([20, 20, 30, 20, 20, 20, 20, 20, 20, 20, 40, 20])
+  expect outlook(index, 0.0, enough: 10.0).advice == turn(-60.0, 300.0, limited(40.0, []))
+  expect outlook(index, 10.0, enough: 10.0).advice == turn(50.0, 60.0, limited(30.0, ["pod"]))
+  expect outlook(index, 10.0, enough: none).advice == turn(-70.0, 300.0, limited(40.0, []))
+}
+
+test "there's still only a verdict where the ship doesn't hold" {
+  index = working_ship()
+  expect outlook(index, 120.0, enough: 10.0) == Outlook { verdict: :loses_position(["port"]) }
+  expect outlook(index, 0.0, enough: 10.0, wind: 50.0) == Outlook { verdict: :not_simulated }
+}
+
+test "a figure that's negative or not finite is refused, in any weather" {
+  enough = each(-1.0, F64.infinity(), -F64.infinity(), F64.nan())
+  expect outlook(working_ship(), 0.0, enough, wind: each(15.0, 50.0)) fails BadEnough {}
+  expect BadEnough {}.text() == "the wind to spare that's enough has to be finite and not negative"
+}
+
+test "a bad list or a broken reading is refused too, after the figure" {
+  (index, now) = (working_ship(), wind_of(15.0))
+  expect index.safe_sector_with_enough([], 0.0, now, 10.0) fails NoCases {}
+  expect index.safe_sector_with_enough(["aft"], 0.0, now, 10.0) fails UnknownCase { name: "aft" }
+  expect outlook(index, 0.0, enough: 10.0, wind: -1.0) fails BadReading { axis: :wind }
+  expect index.safe_sector_with_enough([], 0.0, wind_of(-1.0), -1.0) fails BadEnough {}
+}
+
+// This stops compiling if `safe_sector` gains a failure.
+fn without_figure(index: Index) -> Outlook fails NoCases | UnknownCase | BadReading {
+  index.safe_sector(both, 0.0, wind_of(15.0))
+}
+
+test "a caller that gives no figure has no new failure to handle" {
+  expect without_figure(working_ship()).advice == Advice.stay
+}
+
+// In these, 60° is the nearest heading that has enough, and 30° bars the short way there. The ship
+// loses position at 30° in a wind of 15, and only has a lower limit there in a wind of 5.
+test "a farther heading is advised if the nearest is past a worse one" {
+  (index, wind) = (one_case([20, 10, 40, 20, 20, 20, 20, 20, 20, 30, 20, 20]), each(15.0, 5.0))
+  expect outlook(index, 0.0, enough: 30.0 - wind, wind).advice
+    == turn(-90.0, 270.0, limited(30.0, ["pod"], wind))
+}
+
+test "the turn for enough goes the long way if it has to" {
+  (index, wind) = (one_case([20, 10, 30, 20, 20, 20, 20, 20, 20, 20, 20, 20]), each(15.0, 5.0))
+  expect outlook(index, 0.0, enough: 30.0 - wind, wind).advice
+    == turn(-300.0, 60.0, limited(30.0, ["pod"], wind))
+}
+
+test "if no heading that has enough can be reached, the advice is for the highest that can" {
+  wind = each(15.0, 5.0)
+  index = one_case([20, 10, 40, 10, 20, 20, 20, 20, 20, 30, 20, 20])
+  expect outlook(index, 0.0, enough: 40.0 - wind, wind).advice
+    == turn(-90.0, 270.0, limited(30.0, ["pod"], wind))
+  expect outlook(index, 270.0, enough: 40.0 - wind, wind).advice == Advice.stay
+}
+
+test "the turn for enough never crosses a gap that isn't simulated" {
+  index = index_with([0.0, 45.0, 300.0, 330.0], [("pod", [20, 40, 30, 20])])
+  expect outlook(index, 0.0, enough: 10.0).advice == turn(-60.0, 300.0, limited(30.0, ["pod"]))
+}
