@@ -26,6 +26,7 @@ fn main() {
   check_worst_limits(index, names)
   time_questions(index, names)
   time_list_questions(index, names)
+  time_enough(index, names)
   check_worst_table(grid)
 }
 
@@ -170,6 +171,29 @@ fn time_list_questions(index: Index, names: [Text]) {
   Console.print(
     "safe_sector: {Clock.monotonic() - start} for 5,000, of which {turns} advise a turn"
   )
+}
+
+// The first figure is met at every heading, the second at some and the third at none.
+fn time_enough(index: Index, names: [Text]) {
+  weather = Weather { wind: 5.0, current: 0.5, wave: 2.0 }
+  for enough in [0.0, 20.0, 50.0] {
+    var rng = random.new(3), turns = 0, gains = 0
+    start = Clock.monotonic()
+    for _ in 0..5_000 {
+      outlook = index.safe_sector_with_enough(names, 360.0 * rng.float(), weather, enough)
+      if (outlook.advice else panic("the ship should hold")) is :turn(turn) {
+        turns += 1
+        gains += Int(turn.to.worst.margin.extra_wind >= enough)
+      }
+    }
+
+    Console.print(
+      "{enough} as enough: {Clock.monotonic() - start} for 5,000, of which {turns} advise a turn"
+    )
+
+    if gains != (if enough == 20.0 { turns } else { 0 }) { panic("a turn has the wrong margin") }
+    if (turns == 0) != (enough == 0.0) { panic("the wrong ships were told to turn") }
+  }
 }
 
 // Only a flat calm fails, so every other cell is a stray pass.

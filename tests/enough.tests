@@ -1,8 +1,15 @@
 // The advice for a ship that says how much wind to spare is enough.
 
-import holdfast { Advice, BadEnough, BadReading, Index, NoCases, Outlook, Sector, UnknownCase }
+import holdfast {
+  Advice, BadEnough, BadReading, Grid, Index, NoCases, Outlook, Sector, Table, UnknownCase, Weather,
+}
+import random
 import /src/helpers { spaced }
-import ./ships { index_with, limited, one_case, turn, wind_of }
+import ./plain_worst
+import ./ships {
+  Bump, bumpy_ship, index_with, limited, one_case, random_list, random_ship, random_weather, turn,
+  wind_of,
+}
 
 const both: List<Text> = ["port", "starboard"]
 
@@ -119,4 +126,65 @@ test "if no heading that has enough can be reached, the advice is for the highes
 test "the turn for enough never crosses a gap that isn't simulated" {
   index = index_with([0.0, 45.0, 300.0, 330.0], [("pod", [20, 40, 30, 20])])
   expect outlook(index, 0.0, enough: 10.0).advice == turn(-60.0, 300.0, limited(30.0, ["pod"]))
+}
+
+// Only the advice may differ from the answer with no figure.
+fn expect_plain_outlook(index: Index, names: [Text], heading: F64, weather: Weather, enough: F64) {
+  expect index.safe_sector_with_enough(names, heading, weather, enough) == Outlook {
+    ..index.safe_sector(names, heading, weather),
+    advice: plain_worst.advice_with_enough(index, names, heading, weather, enough),
+  }
+}
+
+test "the advice for enough matches the plain version" (seed: u32) {
+  var rng = random.new(seed)
+  index = random_ship(edit rng)
+  for _ in 0..10 {
+    (names, weather) = (random_list(index, edit rng), random_weather(edit rng))
+    (heading, enough) = (3.75 * F64(rng.below(288) - 96), F64(rng.below(11)) / 2.0)
+    expect_plain_outlook(index, names, heading, weather, enough)
+  }
+}
+
+test "a few peaks and dips match the plain version, from every side" (bumps: [Bump; 4]) {
+  (index, wind, enough) = (bumpy_ship(bumps), each(5.0, 15.0), each(15.0, 25.0))
+  for heading in spaced(24, 15.0) {
+    expect_plain_outlook(index, ["pod"], heading, wind_of(wind), enough)
+  }
+}
+
+// The ship's limit is `limit` at 30°, lower at 0° and higher at 60°.
+fn rising_ship(limit: F64) -> Index {
+  grid = Grid.new([0.0, 30.0, 60.0], [0.75 * limit, limit, 2.0 * limit], [0.0], [0.0])
+  results = Table.filled_by(
+    grid,
+    (heading, weather) => weather.wind
+      <= grid.winds[(heading / 30.0).to_int() else panic("off the grid")],
+  )
+  var index = Index.new(grid)
+  index.add("pod", results, stray => fail stray)
+  index
+}
+
+fn advised_heading(index: Index, heading: F64, enough: F64, wind: F64) -> F64 {
+  advice = outlook(index, heading, enough, wind).advice else panic("the ship should hold")
+  if advice is :turn(found) { found.to.heading } else { heading }
+}
+
+// In some of these winds, the margin is a step short of the plain difference.
+test "the margin that's shown is enough, and the next float up isn't" {
+  index = rising_ship(each(0.3, 0.9, 20.3))
+  for hundredths in 0..75 {
+    wind = index.grid.winds[1] * F64(hundredths) / 100.0
+    :holds(shown) = index.verdict("pod", 30.0, wind_of(wind)) else panic("the ship should hold")
+    more = shown.extra_wind.nextafter(F64.infinity())
+    for heading in [0.0, 30.0] {
+      expect advised_heading(index, heading, shown.extra_wind, wind) == 30.0
+      expect advised_heading(index, heading, more, wind) == 60.0
+    }
+  }
+}
+
+test "the figure is compared as a float" {
+  expect advised_heading(rising_ship(0.3), 30.0, enough: 0.2, wind: 0.1) == 60.0
 }

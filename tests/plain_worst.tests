@@ -80,3 +80,26 @@ pub fn advice(index: Index, names: [Text], heading: F64, weather: Weather) -> Ad
   best = turns.min_by(turn => (-turn.to.worst.margin.wind_limit, turn.degrees.abs(), -turn.degrees))
   if best is some(turn) { :turn(turn) } else { :stay }
 }
+
+pub fn advice_with_enough(
+  index: Index,
+  names: [Text],
+  heading: F64,
+  weather: Weather,
+  enough: F64,
+) -> Advice? {
+  :holds(now) = verdict(index, names, heading, weather) else return none
+  if now.margin.extra_wind >= enough { return :stay }
+
+  var turns = List<Turn>()
+  for way in [-1.0, 1.0] {
+    for steps, to in swept(index, names, heading, weather, way, least: now.margin.wind_limit) {
+      if index.grid.headings.has(to.heading) and to.worst.margin.extra_wind >= enough {
+        turns.push(Turn { degrees: way * step * F64(steps), to })
+      }
+    }
+  }
+
+  best = turns.min_by(turn => (turn.degrees.abs(), -turn.to.worst.margin.wind_limit, -turn.degrees))
+  if best is some(turn) { :turn(turn) } else { advice(index, names, heading, weather) }
+}

@@ -64,6 +64,15 @@ pub fn random_ship(edit rng: random.Rng) -> Index {
   index
 }
 
+pub data Bump { at: Int where 0 <= it < 12, tens: Int where 1 <= it <= 4 }
+
+// A circle that's mostly level has the ties and the long turns that a rough one seldom does.
+pub fn bumpy_ship(bumps: [Bump]) -> Index {
+  var limits = List.filled(12, 20)
+  for bump in bumps { limits[bump.at] = 10 * bump.tens }
+  one_case(limits)
+}
+
 // The list is in any order, and may have repeats.
 pub fn random_list(index: Index, edit rng: random.Rng) -> List<Text> {
   names = index.failure_cases()

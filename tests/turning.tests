@@ -5,8 +5,8 @@ import random
 import /src/helpers { spaced }
 import ./plain_worst
 import ./ships {
-  all_three, damaged_ship, index_with, limited, one_case, random_list, random_ship, random_weather,
-  turn, wind_of,
+  Bump, all_three, bumpy_ship, damaged_ship, index_with, limited, one_case, random_list,
+  random_ship, random_weather, turn, wind_of,
 }
 
 fn outlook(index: Index, heading: F64, wind: F64 = 15.0) -> Outlook {
@@ -127,12 +127,7 @@ test "the safe sector matches the plain version" (seed: u32) {
   }
 }
 
-type Bump { at: Int where 0 <= it < 12, tens: Int where 1 <= it <= 4 }
-
-// A circle that's mostly level has the ties and the long turns that a rough one seldom does.
 test "a few peaks and dips match the plain version, from every side" (bumps: [Bump; 4]) {
-  var limits = List.filled(12, 20)
-  for bump in bumps { limits[bump.at] = 10 * bump.tens }
-  index = one_case(limits)
+  index = bumpy_ship(bumps)
   for heading in spaced(24, 15.0) { expect_plain_outlook(index, ["pod"], heading, wind_of(15.0)) }
 }
