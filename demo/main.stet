@@ -18,6 +18,7 @@ fn main() {
   show_worst_case(index, heading, weather)
   Console.print("\nAfter turning to 25°")
   show_worst_case(index, 25.0, weather)
+  show_enough(index, 25.0, weather, enough: 5.0)
 }
 
 fn build_index() -> Index {
@@ -73,6 +74,12 @@ fn show_worst_case(index: Index, heading: F64, weather: Weather) {
   Console.print("\nworst case: {verdict}")
   if outlook.sector is some(sector) { Console.print("  safe sector: {describe_sector(sector)}") }
   if outlook.advice is some(advice) { Console.print("  advice: {describe_advice(advice)}") }
+}
+
+fn show_enough(index: Index, heading: F64, weather: Weather, enough: F64) {
+  outlook = index.safe_sector_with_enough(index.failure_cases(), heading, weather, enough)
+  advice = outlook.advice else return
+  Console.print("  if {enough} m/s is enough: {describe_advice(advice)}")
 }
 
 fn describe_worst(worst: WorstMargin) -> Text {

@@ -23,6 +23,7 @@ test "the demo shows the worst case, the sector and the advice" {
     worst case: holds, with 2.6 m/s of wind to spare (limited by port switchboard lost)
       safe sector: 330° to 30°
       advice: turn -25° to 0°, for 19.7 m/s of wind to spare (limited by port switchboard lost)
+      if 5 m/s is enough: turn -10° to 15°, for 7.7 m/s of wind to spare (limited by port switchboard lost)
 
     """)
 }
