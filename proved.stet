@@ -225,11 +225,7 @@ pub proof fn whole_sector_holds(
     if outlook.sector is some(sector) and turning.is_inside(sector, other) { verdict is :holds(_) }
   }
 
-  prove if index.safe_sector(names, heading, weather) returns outlook
-      and outlook.sector is some(sector)
-      and turning.is_inside(sector, other) {
-    grids.headings_around(index.grid, other) is not none
-  }
+  holdfast.clear_heading_holds(index, names, name, other, weather)
 }
 
 // No wider arc holds: past either end, the ship holds nowhere before the grid's next heading.
@@ -271,7 +267,77 @@ pub proof fn no_turn_makes_things_worse(
     }
   }
 
-  grids.axis_rises(index.grid.winds)
+  holdfast.clear_heading_holds(index, names, name, other, weather)
+}
+
+// A ship is never told to turn when its worst-case verdict already has enough wind to spare.
+pub proof fn enough_means_stay(
+  index: Index,
+  names: [Text],
+  heading: F64,
+  weather: Weather,
+  enough: F64,
+) {
+  claim if index.safe_sector_with_enough(names, heading, weather, enough) returns outlook
+      and index.worst_verdict(names, heading, weather) returns :holds(now) {
+    if now.margin.extra_wind >= enough { outlook.advice is some(:stay) }
+  }
+}
+
+// The verdict and the sector don't depend on the figure.
+pub proof fn figure_only_changes_the_advice(
+  index: Index,
+  names: [Text],
+  heading: F64,
+  weather: Weather,
+  enough: F64,
+) {
+  claim if index.safe_sector_with_enough(names, heading, weather, enough) returns outlook
+      and index.safe_sector(names, heading, weather) returns usual {
+    identical(outlook.verdict, usual.verdict) and identical(outlook.sector, usual.sector)
+  }
+}
+
+// The advice leaves the ship with enough, or else it's the same as with no figure.
+pub proof fn advice_gives_enough_or_is_the_usual(
+  index: Index,
+  names: [Text],
+  heading: F64,
+  weather: Weather,
+  enough: F64,
+) {
+  claim if index.safe_sector_with_enough(names, heading, weather, enough) returns outlook
+      and index.safe_sector(names, heading, weather) returns usual {
+    identical(outlook.advice, usual.advice) or match (outlook.advice, outlook.verdict) {
+      (some(:turn(turn)), _) => turn.to.worst.margin.extra_wind >= enough
+      (some(:stay), :holds(now)) => now.margin.extra_wind >= enough
+      else => false
+    }
+  }
+}
+
+// Whatever is enough, a turn for it does no more harm than any other.
+pub proof fn no_turn_for_enough_makes_things_worse(
+  index: Index,
+  names: [Text],
+  name: Text,
+  heading: F64,
+  other: F64,
+  weather: Weather,
+  enough: F64,
+) {
+  require names.has(name), 0.0 <= heading < 360.0
+  claim if index.safe_sector_with_enough(names, heading, weather, enough) returns outlook
+      and index.verdict(name, other, weather) returns verdict {
+    if outlook.advice is some(:turn(turn))
+        and turning.is_swept(heading, turn.degrees, turn.to.heading, other) {
+      outlook.verdict is :holds(now)
+        and verdict is :holds(margin)
+        and margin.wind_limit >= now.margin.wind_limit
+    }
+  }
+
+  holdfast.clear_heading_holds(index, names, name, other, weather)
 }
 
 // A function that takes a closure is proved for those that this package passes it, such as these.

@@ -63,6 +63,59 @@ pub spec fn is_swept(heading: F64, degrees: F64, target: F64, other: F64) -> Boo
   }
 }
 
+// Whether a turn ends higher than the ship is now, and passes nothing that's lower or in a wide
+// gap.
+pub spec fn is_safe_gain(
+  headings: [F64],
+  heights: [Size],
+  before: Int,
+  after: Int,
+  heading: F64,
+  at: Int,
+  degrees: F64,
+) -> Bool {
+  if heights.size != headings.size { return false }
+  if not (0 <= before < heights.size and 0 <= after < heights.size and 0 <= at < heights.size) {
+    return false
+  }
+
+  least = min(heights[before], heights[after])
+  heights[at] > least
+    and if 0.0 <= heading < 360.0 and is_start(headings, heights, before, after, heading, least) {
+      every other: F64 {
+        if is_swept(heading, degrees, headings[at], other) {
+          is_clear(headings, heights, other, least)
+        }
+      }
+    }
+}
+
+// Whether a turn is given if a goal can be reached one way, and is no longer than the turn there.
+spec fn misses_no_goal(
+  turn: (Size, F64)?,
+  headings: [F64],
+  heights: [Size],
+  is_goal: [Bool],
+  before: Int,
+  after: Int,
+  heading: F64,
+  way: Way,
+) -> Bool {
+  if not are_goals(headings, heights, is_goal, before, after) { return false }
+  least = min(heights[before], heights[after])
+  start = if way == :rising { after } else { before }
+  every other, target in headings {
+    if is_goal[other] and can_reach(headings, heights, start, other, way, least) {
+      turn is some((_, degrees))
+        and if 0.0 <= heading < 360.0
+            and is_start(headings, heights, before, after, heading, least) {
+              degrees.abs()
+                <= if way == :rising { span(heading, target) } else { span(target, heading) }
+            }
+    }
+  }
+}
+
 // Returns the widest arc around two neighbors that has no wide gap, and no height under `least`.
 pub fn sector(grid: Grid, heights: [Size], before: Size, after: Size, least: Size) -> Sector {
   proved require is_open(grid.headings, heights, before, after, least)
@@ -115,16 +168,9 @@ pub fn best_turn(
     and before < heights.size
     and after < heights.size
   spec least = min(heights[before], heights[after])
-  spec is_placed =
-    0.0 <= heading < 360.0 and is_start(grid.headings, heights, before, after, heading, least)
   claim never panics
-  claim if result is some((at, _)) { at < heights.size and heights[at] > least }
-  claim if is_placed and result is some((at, degrees)) {
-    every other: F64 {
-      if is_swept(heading, degrees, grid.headings[at], other) {
-        is_clear(grid.headings, heights, other, least)
-      }
-    }
+  claim if result is some((at, degrees)) {
+    is_safe_gain(grid.headings, heights, before, after, heading, at, degrees)
   }
 
   // No heading that can be reached is higher.
@@ -158,23 +204,60 @@ pub fn nearest_turn(
   after: Size,
   heading: F64,
 ) -> (Size, F64)? {
-  proved require heights.size == grid.headings.size
-    and is_goal.size == heights.size
-    and before < heights.size
-    and after < heights.size
+  proved require are_goals(grid.headings, heights, is_goal, before, after)
+  claim never panics
+  claim if result is some((at, degrees)) {
+    is_safe_gain(grid.headings, heights, before, after, heading, at, degrees) and is_goal[at]
+  }
+
+  claim misses_no_goal(result, grid.headings, heights, is_goal, before, after, heading, :rising)
+  claim misses_no_goal(result, grid.headings, heights, is_goal, before, after, heading, :falling)
+
+  rising = turn_to_goal(grid, heights, is_goal, before, after, heading, :rising)
+  falling = turn_to_goal(grid, heights, is_goal, before, after, heading, :falling)
+  (up, rise) = rising else return falling
+  (down, fall) = falling else return rising
+  is_up_better = rise < -fall or (rise == -fall and heights[up] >= heights[down])
+  if is_up_better { rising } else { falling }
+}
+
+// Returns the turn to the first goal that can be reached one way.
+fn turn_to_goal(
+  grid: Grid,
+  heights: [Size],
+  is_goal: [Bool],
+  before: Size,
+  after: Size,
+  heading: F64,
+  way: Way,
+) -> (Size, F64)? {
+  proved require are_goals(grid.headings, heights, is_goal, before, after)
+  claim never panics
+  claim if result is some((at, degrees)) {
+    is_safe_gain(grid.headings, heights, before, after, heading, at, degrees) and is_goal[at]
+  }
+
+  claim if 0.0 <= heading < 360.0 and result is some((_, degrees)) {
+    if way == :rising { degrees >= 0.0 } else { degrees <= 0.0 }
+  }
+
+  claim misses_no_goal(result, grid.headings, heights, is_goal, before, after, heading, way)
 
   now = min(heights[before], heights[after])
-  rising = first_goal(grid, heights, is_goal, after, :rising, now)
-  falling = first_goal(grid, heights, is_goal, before, :falling, now)
-  match (rising, falling) {
-    (some(up), some(down)) => {
-      (rise, fall) = (span(heading, grid.headings[up]), span(grid.headings[down], heading))
-      is_up_better = rise < fall or (rise == fall and heights[up] >= heights[down])
-      if is_up_better { (up, rise) } else { (down, -fall) }
+  proof grids.axis_rises(grid.headings)
+  match way {
+    :rising => {
+      at = try first_goal(grid, heights, is_goal, after, way, now)
+      proof open_is_clear(grid, heights, after, at, now)
+      proof stopping_is_shorter(grid, heading, grid.headings[at])
+      (at, span(heading, grid.headings[at]))
     }
-    (some(up), none) => (up, span(heading, grid.headings[up]))
-    (none, some(down)) => (down, -span(grid.headings[down], heading))
-    (none, none) => none
+    :falling => {
+      at = try first_goal(grid, heights, is_goal, before, way, now)
+      proof open_is_clear(grid, heights, at, before, now)
+      proof stopping_is_shorter(grid, heading, grid.headings[at])
+      (at, -span(grid.headings[at], heading))
+    }
   }
 }
 
@@ -254,9 +337,24 @@ fn first_goal(
     and is_goal.size == heights.size
     and start < heights.size
     and heights[start] >= least
+  claim never panics
+  claim if result is some(at) {
+    can_reach(grid.headings, heights, start, at, way, least) and is_goal[at]
+  }
+
+  claim every other in 0..heights.size {
+    if is_goal[other] and can_reach(grid.headings, heights, start, other, way, least) {
+      result is some(at) and is_passed(at, start, other, way)
+    }
+  }
 
   var at = start
   while not is_goal[at] {
+    invariant can_reach(grid.headings, heights, start, at, way, least)
+    invariant every other in 0..heights.size {
+      if other != at and is_passed(other, start, at, way) { not is_goal[other] }
+    }
+
     decreases steps_left(start, at, way, heights.size)
 
     at = try step(grid, heights, at, way, least)

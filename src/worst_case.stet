@@ -105,51 +105,16 @@ pub fn Index.worst_best_headings(
 // now. Of two that are equally short, it's the one toward rising degrees.
 pub fn Index.safe_sector(self, failure_cases: [Text], heading: F64, weather: Weather) -> Outlook
     fails NoCases | UnknownCase | BadReading {
-  spec here = grids.wrapped(heading)
   claim never panics except [spare_wind]
   claim terminates
   claim succeeds == (@is_list(failure_cases) and heading.is_finite() and grids.is_readable(weather))
   claim if succeeds {
-    (result.sector is not none) == (result.verdict is :holds(_))
-      and (result.advice is not none) == (result.verdict is :holds(_))
-  }
-
-  claim if succeeds {
     if grids.round_weather(@grid, weather) is some(levels)
         and grids.headings_around(@grid, heading) is some((from, to)) {
-      @is_worst_verdict(result.verdict, failure_cases, from, to, levels, weather.wind)
+      @is_outlook(result, failure_cases, grids.wrapped(heading), from, to, levels, weather.wind)
     } else {
-      result.verdict is :not_simulated
+      result is Outlook { verdict: :not_simulated, sector: none, advice: none }
     }
-  }
-
-  claim if succeeds
-      and 0.0 <= here < 360.0
-      and result.sector is some(sector)
-      and grids.round_weather(@grid, weather) is some(levels) {
-    turning.is_inside(sector, here) and @is_widest(sector, failure_cases, levels)
-  }
-
-  claim if succeeds
-      and result.advice is some(:turn(turn))
-      and grids.round_weather(@grid, weather) is some(levels) {
-    @is_worst_choice(turn.to, failure_cases, levels, weather.wind)
-      and result.verdict is :holds(now)
-      and turn.to.worst.margin.wind_limit > now.margin.wind_limit
-  }
-
-  claim if succeeds
-      and 0.0 <= here < 360.0
-      and result.advice is some(:turn(turn))
-      and grids.round_weather(@grid, weather) is some(levels)
-      and grids.headings_around(@grid, heading) is some((from, to)) {
-    @is_harmless(
-      turn,
-      failure_cases,
-      here,
-      levels,
-      min(@worst_height(failure_cases, from, levels), @worst_height(failure_cases, to, levels)),
-    )
   }
 
   @outlook(failure_cases, heading, weather, enough: none)
@@ -168,6 +133,25 @@ pub fn Index.safe_sector_with_enough(
   weather: Weather,
   enough: F64,
 ) -> Outlook fails NoCases | UnknownCase | BadReading | BadEnough {
+  claim never panics except [spare_wind]
+  claim terminates
+  claim succeeds
+    == (@is_list(failure_cases)
+      and heading.is_finite()
+      and grids.is_readable(weather)
+      and enough.is_finite()
+      and enough >= 0.0)
+  claim if succeeds {
+    if grids.round_weather(@grid, weather) is some(levels)
+        and grids.headings_around(@grid, heading) is some((from, to)) {
+      @is_outlook(result, failure_cases, grids.wrapped(heading), from, to, levels, weather.wind)
+    } else {
+      result is Outlook { verdict: :not_simulated, sector: none, advice: none }
+    }
+  }
+
+  claim if succeeds and has_enough(result.verdict, enough) { result.advice is some(:stay) }
+
   if not grids.is_magnitude(enough) { fail BadEnough {} }
   @outlook(failure_cases, heading, weather, enough)
 }
@@ -179,6 +163,22 @@ fn Index.outlook(
   weather: Weather,
   enough: F64?,
 ) -> Outlook fails NoCases | UnknownCase | BadReading {
+  claim never panics except [spare_wind]
+  claim terminates
+  claim succeeds == (@is_list(failure_cases) and heading.is_finite() and grids.is_readable(weather))
+  claim if succeeds {
+    if grids.round_weather(@grid, weather) is some(levels)
+        and grids.headings_around(@grid, heading) is some((from, to)) {
+      @is_outlook(result, failure_cases, grids.wrapped(heading), from, to, levels, weather.wind)
+    } else {
+      result is Outlook { verdict: :not_simulated, sector: none, advice: none }
+    }
+  }
+
+  claim if succeeds and enough is some(figure) and has_enough(result.verdict, figure) {
+    result.advice is some(:stay)
+  }
+
   listed = @positions_of(failure_cases)
   around = grids.headings_around(@grid, heading)
   levels = grids.round_weather(@grid, weather) else return Outlook { verdict: :not_simulated }
@@ -214,6 +214,13 @@ fn Index.turn_for_more(
   wind: F64,
   enough: F64?,
 ) -> (Size, F64)? {
+  proved require lowest.size == @grid.headings.size and before < lowest.size and after < lowest.size
+  proved require every height in lowest { height <= @grid.winds.size }
+  claim never panics except [spare_wind]
+  claim if result is some((at, degrees)) {
+    turning.is_safe_gain(@grid.headings, lowest, before, after, heading, at, degrees)
+  }
+
   if enough is some(figure) {
     now = min(lowest[before], lowest[after])
     gains_enough =

@@ -54,6 +54,24 @@ pub spec fn is_start(
     and heights[after] >= least
 }
 
+// Whether each of the grid's headings has a height and a mark, and each goal is higher than the
+// ship.
+pub spec fn are_goals(
+  headings: [F64],
+  heights: [Size],
+  is_goal: [Bool],
+  before: Int,
+  after: Int,
+) -> Bool {
+  heights.size == headings.size
+    and is_goal.size == heights.size
+    and 0 <= before < heights.size
+    and 0 <= after < heights.size
+    and every at, height in heights {
+      if is_goal[at] { height > min(heights[before], heights[after]) }
+    }
+}
+
 // Between the ends of an open run, every heading is clear, on the grid or off it.
 proof fn open_is_clear(grid: Grid, heights: [Size], first: Int, last: Int, least: Int) {
   require is_open(grid.headings, heights, first, last, least)
@@ -85,6 +103,29 @@ proof fn stop_is_an_end(grid: Grid, heights: [Size], at: Int, way: Way, least: I
   }
 
   grids.axis_rises(grid.headings)
+}
+
+// Rounding never makes a part of an arc longer than the whole.
+proof fn part_is_shorter(from: F64, middle: F64, to: F64) {
+  require 0.0 <= from < 360.0, 0.0 <= to < 360.0
+  claim if grids.is_on_arc(from, to, middle) {
+    span(from, middle) <= span(from, to) and span(middle, to) <= span(from, to)
+  }
+}
+
+// A turn is no longer than one that goes on past its end, either way.
+proof fn stopping_is_shorter(grid: Grid, heading: F64, end: F64) {
+  claim every target in grid.headings {
+    if 0.0 <= heading < 360.0 {
+      (if grids.is_on_arc(heading, target, end) { span(heading, end) <= span(heading, target) })
+        and if grids.is_on_arc(target, heading, end) { span(end, heading) <= span(target, heading) }
+    }
+  } by {
+    if 0.0 <= heading < 360.0 {
+      part_is_shorter(heading, end, target)
+      part_is_shorter(target, end, heading)
+    }
+  }
 }
 
 // How many steps are left before a turn is back at its start.

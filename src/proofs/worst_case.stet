@@ -53,3 +53,25 @@ proof fn clear_is_the_same(index: Index, lowest: [Size], names: [Text], levels: 
     }
   }
 }
+
+// At a heading that's clear up to some height, each listed case holds up to that height's wind.
+internal proof fn clear_heading_holds(
+  index: Index,
+  names: [Text],
+  name: Text,
+  heading: F64,
+  weather: Weather,
+) {
+  require names.has(name)
+  claim if 0.0 <= heading < 360.0
+      and grids.round_weather(index.grid, weather) returns some(levels)
+      and index.verdict(name, heading, weather) returns verdict {
+    every least in levels.wind + 1..=index.grid.winds.size {
+      if index.is_clear(names, heading, levels, least) {
+        verdict is :holds(own) and own.wind_limit >= index.grid.winds[least - 1]
+      }
+    }
+  }
+
+  grids.axis_rises(index.grid.winds)
+}
