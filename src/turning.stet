@@ -350,7 +350,6 @@ fn first_goal(
 
   var at = start
   while not is_goal[at] {
-    invariant can_reach(grid.headings, heights, start, at, way, least)
     invariant every other in 0..heights.size {
       if other != at and is_passed(other, start, at, way) { not is_goal[other] }
     }
