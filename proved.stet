@@ -1,7 +1,7 @@
 // The harm that must never happen, from a table going in to an answer on the bridge. This file is
 // only here for its proofs. It speaks of raw results, and not of staircases or of rounding.
 
-import ./holdfast { Cell, Choice, Index, Table, Verdict, Weather }
+import ./holdfast { Cell, Choice, Index, Outlook, Table, Verdict, Weather }
 import ./src/boundary
 import ./src/grid as grids
 import ./src/rules
@@ -127,6 +127,67 @@ pub fn no_sound_pass_is_lost(
   display.verdict(name, heading, weather)
 }
 
+spec fn is_no_milder(worse: Weather, weather: Weather) -> Bool {
+  worse.wind >= weather.wind and worse.current >= weather.current and worse.wave >= weather.wave
+}
+
+// A ship that loses position does so in all worse weather, however far beyond the grid that is.
+pub proof fn alarm_stays_on(
+  index: Index,
+  name: Text,
+  results: Table,
+  heading: F64,
+  weather: Weather,
+  worse: Weather,
+) {
+  require index.stores(name, results), is_no_milder(worse, weather)
+  claim if index.verdict(name, heading, weather) returns :loses_position
+      and index.verdict(name, heading, worse) returns later {
+    later is :loses_position
+  }
+}
+
+// A case that a list names as losing position is still named in all worse weather.
+pub proof fn losing_case_stays_named(
+  index: Index,
+  names: [Text],
+  name: Text,
+  results: Table,
+  heading: F64,
+  weather: Weather,
+  worse: Weather,
+) {
+  require index.stores(name, results), is_no_milder(worse, weather)
+  claim if index.worst_verdict(names, heading, weather) returns :loses_position(losing)
+      and index.worst_verdict(names, heading, worse) returns later {
+    if losing.has(name) {
+      later is :loses_position(still_losing) and still_losing.has(name)
+    }
+  }
+}
+
+// Weather beyond the grid is never approved, and has no margin, sector or advice.
+pub proof fn nothing_beyond_the_grid_is_approved(
+  index: Index,
+  names: [Text],
+  name: Text,
+  heading: F64,
+  weather: Weather,
+  enough: F64,
+) {
+  require index.grid.is_exceeded_by(weather)
+  claim if index.verdict(name, heading, weather) returns verdict { verdict is not :holds(_) }
+  claim if index.worst_verdict(names, heading, weather) returns worst { worst is not :holds(_) }
+  claim if index.safe_sector(names, heading, weather) returns outlook { is_refusal(outlook) }
+  claim if index.safe_sector_with_enough(names, heading, weather, enough) returns outlook {
+    is_refusal(outlook)
+  }
+}
+
+spec fn is_refusal(outlook: Outlook) -> Bool {
+  outlook.verdict is not :holds(_) and outlook.sector is none and outlook.advice is none
+}
+
 // The worst case agrees with each listed case's own verdict. If it holds, so does that case, with
 // at least as much margin, and with the same if it's named.
 pub proof fn worst_case_covers_each_case(
@@ -193,7 +254,7 @@ pub proof fn best_headings_are_those_that_hold(
   grids.axis_rises(index.grid.headings)
 }
 
-// The safe sector's verdict is the worst-case one.
+// The safe sector's verdict is the worst-case one, and names the same cases as losing position.
 pub proof fn sector_starts_from_the_verdict(
   index: Index,
   names: [Text],
@@ -204,7 +265,10 @@ pub proof fn sector_starts_from_the_verdict(
       and index.worst_verdict(names, heading, weather) returns verdict {
     match (outlook.verdict, verdict) {
       (:holds(shown), :holds(worst)) => shown.margin.wind_limit == worst.margin.wind_limit
-      (:loses_position(_), :loses_position(_)) | (:not_simulated, :not_simulated) => true
+      (:loses_position(shown), :loses_position(losing)) => every name: Text {
+        shown.has(name) == losing.has(name)
+      }
+      (:not_simulated, :not_simulated) => true
       else => false
     }
   }

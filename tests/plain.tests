@@ -1,7 +1,7 @@
 // A slow, plain version of the index, written from the spec. It answers from the raw table, and
 // shares none of the package's rounding, repair or coding.
 
-import holdfast { Cell, Table, Weather }
+import holdfast { Cell, Grid, Table, Weather }
 import /src/helpers { is_trusted }
 
 pub type Answer = holds_up_to(F64) | loses_position | not_simulated
@@ -9,9 +9,9 @@ pub type Answer = holds_up_to(F64) | loses_position | not_simulated
 // Takes a heading from 0 up to 360.
 pub fn answer(results: Table, heading: F64, weather: Weather) -> Answer {
   grid = results.grid
-  wind = grid.winds.find_where(value => value >= weather.wind) else return :not_simulated
-  current = grid.currents.find_where(value => value >= weather.current) else return :not_simulated
-  wave = grid.waves.find_where(value => value >= weather.wave) else return :not_simulated
+  wind = level_of(grid.winds, weather.wind)
+  current = level_of(grid.currents, weather.current)
+  wave = level_of(grid.waves, weather.wave)
 
   to_port = grid.headings.map(value => turn(value, heading))
   to_starboard = grid.headings.map(value => turn(heading, value))
@@ -20,11 +20,22 @@ pub fn answer(results: Table, heading: F64, weather: Weather) -> Answer {
 
   for level in reverse wind..grid.winds.size {
     if sides.all(side => is_trusted(results, Cell { heading: side, wind: level, current, wave })) {
-      return :holds_up_to(grid.winds[level])
+      return if is_beyond(grid, weather) { :not_simulated } else { :holds_up_to(grid.winds[level]) }
     }
   }
 
   :loses_position
+}
+
+pub fn is_beyond(grid: Grid, weather: Weather) -> Bool {
+  grid.winds.all(wind => wind < weather.wind)
+    or grid.currents.all(current => current < weather.current)
+    or grid.waves.all(wave => wave < weather.wave)
+}
+
+// A reading that's beyond its axis is taken as the top value.
+fn level_of(values: [F64], reading: F64) -> Size {
+  values.find_where(value => value >= reading) else (values.size - 1)
 }
 
 fn turn(from: F64, to: F64) -> F64 {

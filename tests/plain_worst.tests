@@ -4,30 +4,32 @@
 import holdfast {
   Advice, Index, Margin, Sector, Turn, Weather, WorstChoice, WorstMargin, WorstVerdict,
 }
+import ./plain
 
 pub fn verdict(index: Index, names: [Text], heading: F64, weather: Weather) -> WorstVerdict {
-  var losing = List<Text>(), holding = List<(Text, Margin)>()
+  var losing = List<Text>(), holding = List<(Text, Margin)>(), is_simulated = true
   for name in index.failure_cases().filter(added => names.has(added)) {
     match index.verdict(name, heading, weather) {
       :holds(margin) => holding.push((name, margin))
       :loses_position => losing.push(name)
-      :not_simulated => return :not_simulated
+      :not_simulated => is_simulated = false
     }
   }
 
   if not losing.is_empty() { return :loses_position(losing) }
+  if not is_simulated { return :not_simulated }
   (_, least) = holding.min_by(((_, margin)) => margin.wind_limit) else panic("no case is listed")
   limiting = holding.filter(((_, margin)) => margin == least and not margin.is_top_of_grid)
   :holds(WorstMargin { margin: least, limiting_cases: limiting.map(((name, _)) => name) })
 }
 
 pub fn best_headings(index: Index, names: [Text], weather: Weather) -> List<WorstChoice>? {
+  if plain.is_beyond(index.grid, weather) { return none }
+
   var choices = List<WorstChoice>()
   for heading in index.grid.headings {
-    match verdict(index, names, heading, weather) {
-      :holds(worst) => choices.push(WorstChoice { heading, worst })
-      :loses_position(_) => {}
-      :not_simulated => return none
+    if verdict(index, names, heading, weather) is :holds(worst) {
+      choices.push(WorstChoice { heading, worst })
     }
   }
 

@@ -244,6 +244,10 @@ test "best headings match the plain version" (seed: u32, interval: Few, flips: F
     }
 
     choices = index.best_headings("rough", weather)
-    if answers[0].1 == :not_simulated { expect choices is none } else { expect choices == expected }
+    if plain.is_beyond(results.grid, weather) {
+      expect choices is none
+    } else {
+      expect choices == expected
+    }
   }
 }
