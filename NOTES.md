@@ -12,7 +12,7 @@
    that's milder.
 2. I lose no capability: a pass with no failure in milder weather is still a pass.
 3. Weather between grid values is judged as the harsher value, and weather beyond the grid, or a
-   broken reading, is never approved.
+   broken reading, is never approved. It has no margin, sector or advice.
 4. The ship still holds if the wind rises by the margin that I'm shown, and no more is approved.
 5. Every pass that's turned into a failure is reported to me once, and nothing else is.
 6. The best headings are just those that hold, with the most margin first.
@@ -29,6 +29,8 @@
 13. If I say how much wind to spare is enough, I'm never told to turn when I already have it.
 14. The figure only changes the advice. If I give none, I'm advised to go for the highest limit, and
     my program has no error about a figure to handle.
+15. If I'm told that the ship loses position, I'm told so in all worse weather at that heading, with
+    at least the same cases named.
 
 ## Other rules that a user would notice
 - A heading outside 0° to 360° is wrapped in floating point, so it may land a hair beside a grid
@@ -44,4 +46,3 @@
   table.
 - A question about a list checks the list before the readings. Of several unknown names, it reports
   the one that sorts first, so that the list's order makes no difference.
-- Weather beyond the grid is `:not_simulated`, even if milder weather already fails.

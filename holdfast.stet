@@ -27,8 +27,8 @@ pub type Unreadable = format.Unreadable
 pub type Weather = grids.Weather
 pub type WrongSize = tables.WrongSize
 
-// Only :holds is an approval. :not_simulated means that the weather is beyond the grid, or that the
-// heading is in too wide a gap.
+// Only :holds is an approval. :not_simulated means that the heading is in too wide a gap, or that
+// the weather is beyond the grid and the ship isn't known to lose position in it.
 pub type Verdict = holds(Margin) | loses_position | not_simulated
 
 pub data Margin {
@@ -175,15 +175,21 @@ pub fn Index.failure_cases(self) -> List<Text> {
 
 // Says whether the ship holds its position, and with what margin. Weather between grid values is
 // rounded up, and a heading between two of the grid's gets the worse of their answers. If those two
-// are 30.05° or more apart, it's :not_simulated.
+// are 30.05° or more apart, it's :not_simulated. So is weather beyond the grid, unless the ship
+// loses position with each such reading taken as its axis's top value.
 pub fn Index.verdict(self, failure_case: Str, heading: F64, weather: Weather) -> Verdict
     fails UnknownCase | BadReading {
   claim never panics except [spare_wind]
   claim terminates
   claim succeeds == (@has_case(failure_case) and heading.is_finite() and grids.is_readable(weather))
   claim if succeeds {
-    (result is :not_simulated)
-      == (@grid.is_exceeded_by(weather) or grids.headings_around(@grid, heading) is none)
+    if grids.headings_around(@grid, heading) is none {
+      result is :not_simulated
+    } else if @grid.is_exceeded_by(weather) {
+      result is not :holds(_)
+    } else {
+      result is not :not_simulated
+    }
   }
 
   // The ship holds just where the table allows it at the headings on both sides.
@@ -196,6 +202,16 @@ pub fn Index.verdict(self, failure_case: Str, heading: F64, weather: Weather) ->
       } else {
         not both_allow(results, from, to, weather, weather.wind)
       }
+    }
+  }
+
+  // It loses position just where the table doesn't allow the weather, as far as the grid goes.
+  claim every results: Table {
+    if succeeds
+        and @stores(failure_case, results)
+        and grids.headings_around(@grid, heading) is some((from, to)) {
+      (result is :loses_position)
+        == not both_allow(results, from, to, @grid.capped(weather), @grid.capped(weather).wind)
     }
   }
 
@@ -216,24 +232,31 @@ pub fn Index.verdict(self, failure_case: Str, heading: F64, weather: Weather) ->
     }
   }
 
+  claim if succeeds
+      and grids.round_weather(@grid, weather) is none
+      and grids.headings_around(@grid, heading) is some((from, to)) {
+    edge = grids.round_capped(@grid, weather)
+    (result is :loses_position) == (@height_between(failure_case, from, to, edge) <= edge.wind)
+  }
+
   chains = @cases.get(failure_case) else fail UnknownCase { name: failure_case }
   around = grids.headings_around(@grid, heading)
-  levels = grids.round_weather(@grid, weather) else return :not_simulated
+  rounded = grids.round_weather(@grid, weather)
   (before, after) = around else return :not_simulated
+  levels = rounded else grids.round_capped(@grid, weather)
 
   height = chains[levels.wave].lower_height(before, after, levels.current)
   proof grids.axis_rises(@grid.winds)
   prove every results: Table {
-    if @stores(failure_case, results) { is_limited_by(results, before, after, weather, height) }
+    if @stores(failure_case, results) {
+      is_limited_by(results, before, after, @grid.capped(weather), height)
+    }
   } by {
-    heights_decide(chains, results, weather, levels)
+    heights_decide(chains, results, @grid.capped(weather), levels)
   }
 
-  if levels.wind < height {
-    :holds(margin(@grid.winds, height, weather.wind))
-  } else {
-    :loses_position
-  }
+  if height <= levels.wind { return :loses_position }
+  if rounded is none { :not_simulated } else { :holds(margin(@grid.winds, height, weather.wind)) }
 }
 
 // Returns each of the grid's headings at which the ship holds its position, with the most margin

@@ -164,6 +164,8 @@ pub proof fn losing_case_stays_named(
       later is :loses_position(still_losing) and still_losing.has(name)
     }
   }
+
+  holdfast.heights_never_rise(index, name, results)
 }
 
 // Weather beyond the grid is never approved, and has no margin, sector or advice.
@@ -205,6 +207,8 @@ pub proof fn worst_case_covers_each_case(
         and (least.margin.wind_limit == own.wind_limit)
           == (least.margin.is_top_of_grid or least.limiting_cases.has(name))
       (:loses_position(losing), :holds(_)) => not losing.has(name)
+      (:loses_position(losing), :not_simulated) =>
+        index.grid.is_exceeded_by(weather) and not losing.has(name)
       (:loses_position(losing), :loses_position) => losing.has(name)
       (:not_simulated, :not_simulated) => true
       else => false

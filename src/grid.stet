@@ -138,6 +138,19 @@ pub spec fn Grid.is_exceeded_by(self, weather: Weather) -> Bool {
     or is_beyond(@waves, weather.wave)
 }
 
+// The weather, with each reading that's beyond its axis taken as that axis's top value.
+pub spec fn Grid.capped(self, weather: Weather) -> Weather {
+  Weather {
+    wind: capped_reading(@winds, weather.wind),
+    current: capped_reading(@currents, weather.current),
+    wave: capped_reading(@waves, weather.wave),
+  }
+}
+
+spec fn capped_reading(values: [F64], reading: F64) -> F64 {
+  if values.last() is some(top) and is_beyond(values, reading) { top } else { reading }
+}
+
 // Weather as a position on each of its axes.
 pub data Levels { wind: Size, current: Size, wave: Size }
 
@@ -161,6 +174,25 @@ pub fn round_weather(grid: Grid, weather: Weather) -> Levels? fails BadReading {
     wind: try round_up(grid.winds, weather.wind),
     current: try round_up(grid.currents, weather.current),
     wave: try round_up(grid.waves, weather.wave),
+  }
+}
+
+// Rounds like `round_weather`, but takes a reading that's beyond its axis as the top value. That's
+// milder than the real weather, so it can only show that the ship loses position.
+pub fn round_capped(grid: Grid, weather: Weather) -> Levels {
+  proved require is_readable(weather)
+  claim never panics
+  claim is_rounded_up(grid.winds, grid.capped(weather).wind, result.wind)
+    and is_rounded_up(grid.currents, grid.capped(weather).current, result.current)
+    and is_rounded_up(grid.waves, grid.capped(weather).wave, result.wave)
+
+  proof axis_rises(grid.winds)
+  proof axis_rises(grid.currents)
+  proof axis_rises(grid.waves)
+  Levels {
+    wind: round_up(grid.winds, weather.wind) else (grid.winds.size - 1),
+    current: round_up(grid.currents, weather.current) else (grid.currents.size - 1),
+    wave: round_up(grid.waves, weather.wave) else (grid.waves.size - 1),
   }
 }
 

@@ -49,18 +49,19 @@ pub fn Index.worst_verdict(
   claim terminates
   claim succeeds == (@is_list(failure_cases) and heading.is_finite() and grids.is_readable(weather))
   claim if succeeds {
-    if grids.round_weather(@grid, weather) is some(levels)
-        and grids.headings_around(@grid, heading) is some((from, to)) {
-      @is_worst_verdict(result, failure_cases, from, to, levels, weather.wind)
-    } else {
-      result is :not_simulated
+    match (grids.headings_around(@grid, heading), grids.round_weather(@grid, weather)) {
+      (some((from, to)), some(levels)) =>
+        @is_worst_verdict(result, failure_cases, from, to, levels, weather.wind)
+      (some((from, to)), none) => @is_beyond_grid_verdict(result, failure_cases, from, to, weather)
+      (none, _) => result is :not_simulated
     }
   }
 
   listed = @positions_of(failure_cases)
   around = grids.headings_around(@grid, heading)
-  levels = grids.round_weather(@grid, weather) else return :not_simulated
+  rounded = grids.round_weather(@grid, weather)
   (before, after) = around else return :not_simulated
+  levels = rounded else return @worst_beyond_grid(listed, before, after, weather)
   @worst_between(listed, before, after, levels, weather.wind)
 }
 
@@ -109,11 +110,12 @@ pub fn Index.safe_sector(self, failure_cases: [Text], heading: F64, weather: Wea
   claim terminates
   claim succeeds == (@is_list(failure_cases) and heading.is_finite() and grids.is_readable(weather))
   claim if succeeds {
-    if grids.round_weather(@grid, weather) is some(levels)
-        and grids.headings_around(@grid, heading) is some((from, to)) {
-      @is_outlook(result, failure_cases, grids.wrapped(heading), from, to, levels, weather.wind)
-    } else {
-      result is Outlook { verdict: :not_simulated, sector: none, advice: none }
+    match (grids.headings_around(@grid, heading), grids.round_weather(@grid, weather)) {
+      (some((from, to)), some(levels)) =>
+        @is_outlook(result, failure_cases, grids.wrapped(heading), from, to, levels, weather.wind)
+      (some((from, to)), none) => result is Outlook { verdict, sector: none, advice: none }
+        and @is_beyond_grid_verdict(verdict, failure_cases, from, to, weather)
+      (none, _) => result is Outlook { verdict: :not_simulated, sector: none, advice: none }
     }
   }
 
@@ -142,11 +144,12 @@ pub fn Index.safe_sector_with_enough(
       and enough.is_finite()
       and enough >= 0.0)
   claim if succeeds {
-    if grids.round_weather(@grid, weather) is some(levels)
-        and grids.headings_around(@grid, heading) is some((from, to)) {
-      @is_outlook(result, failure_cases, grids.wrapped(heading), from, to, levels, weather.wind)
-    } else {
-      result is Outlook { verdict: :not_simulated, sector: none, advice: none }
+    match (grids.headings_around(@grid, heading), grids.round_weather(@grid, weather)) {
+      (some((from, to)), some(levels)) =>
+        @is_outlook(result, failure_cases, grids.wrapped(heading), from, to, levels, weather.wind)
+      (some((from, to)), none) => result is Outlook { verdict, sector: none, advice: none }
+        and @is_beyond_grid_verdict(verdict, failure_cases, from, to, weather)
+      (none, _) => result is Outlook { verdict: :not_simulated, sector: none, advice: none }
     }
   }
 
@@ -167,11 +170,12 @@ fn Index.outlook(
   claim terminates
   claim succeeds == (@is_list(failure_cases) and heading.is_finite() and grids.is_readable(weather))
   claim if succeeds {
-    if grids.round_weather(@grid, weather) is some(levels)
-        and grids.headings_around(@grid, heading) is some((from, to)) {
-      @is_outlook(result, failure_cases, grids.wrapped(heading), from, to, levels, weather.wind)
-    } else {
-      result is Outlook { verdict: :not_simulated, sector: none, advice: none }
+    match (grids.headings_around(@grid, heading), grids.round_weather(@grid, weather)) {
+      (some((from, to)), some(levels)) =>
+        @is_outlook(result, failure_cases, grids.wrapped(heading), from, to, levels, weather.wind)
+      (some((from, to)), none) => result is Outlook { verdict, sector: none, advice: none }
+        and @is_beyond_grid_verdict(verdict, failure_cases, from, to, weather)
+      (none, _) => result is Outlook { verdict: :not_simulated, sector: none, advice: none }
     }
   }
 
@@ -181,8 +185,10 @@ fn Index.outlook(
 
   listed = @positions_of(failure_cases)
   around = grids.headings_around(@grid, heading)
-  levels = grids.round_weather(@grid, weather) else return Outlook { verdict: :not_simulated }
+  rounded = grids.round_weather(@grid, weather)
   (before, after) = around else return Outlook { verdict: :not_simulated }
+  levels = rounded
+    else return Outlook { verdict: @worst_beyond_grid(listed, before, after, weather) }
   verdict = @worst_between(listed, before, after, levels, weather.wind)
   :holds(now) = verdict else return Outlook { verdict }
 
@@ -273,6 +279,29 @@ fn Index.worst_between(
   } else {
     :loses_position(@names_up_to(listed, i => heights[i], levels.wind))
   }
+}
+
+// Names the listed cases that already lose position at the edge of the grid, if there are any.
+fn Index.worst_beyond_grid(
+  self,
+  listed: [Size],
+  before: Size,
+  after: Size,
+  weather: Weather,
+) -> WorstVerdict {
+  proved require @is_selection(listed) and grids.is_readable(weather)
+  proved require before < @grid.headings.size and after < @grid.headings.size
+  claim never panics
+  claim every names: List<Text> {
+    if @are_positions(listed, names) {
+      @is_beyond_grid_verdict(result, names, before, after, weather)
+    }
+  }
+
+  levels = grids.round_capped(@grid, weather)
+  heights = @heights_between(listed, before, after, levels)
+  losing = @names_up_to(listed, i => heights[i], levels.wind)
+  if losing.is_empty() { :not_simulated } else { :loses_position(losing) }
 }
 
 // Returns each listed case's height, which is the lower of those at two headings.

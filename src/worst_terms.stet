@@ -94,6 +94,25 @@ spec fn Index.is_worst_verdict(
   }
 }
 
+// Whether this is the verdict for weather beyond the grid, at a heading that was simulated.
+spec fn Index.is_beyond_grid_verdict(
+  self,
+  shown: WorstVerdict,
+  names: [Text],
+  from: Int,
+  to: Int,
+  weather: Weather,
+) -> Bool {
+  if not grids.is_readable(weather) { return false }
+  levels = grids.round_capped(@grid, weather)
+  match shown {
+    :holds(_) => false
+    :loses_position(losing) =>
+      losing.size > 0 and @are_named(losing, names, from, to, levels, levels.wind)
+    :not_simulated => every name in names { levels.wind < @height_between(name, from, to, levels) }
+  }
+}
+
 // Whether each choice holds with its margin, and no heading at which every case holds is left out.
 spec fn Index.are_worst_choices(
   self,

@@ -29,7 +29,9 @@ test "sectors, worked by hand" {
 
 test "there's only a verdict where the ship doesn't hold" {
   expect outlook(damaged_ship(), 75.0) == Outlook { verdict: :loses_position(["port"]) }
-  expect outlook(damaged_ship(), 0.0, wind: 50.0) == Outlook { verdict: :not_simulated }
+  expect outlook(damaged_ship(), 0.0, wind: 50.0)
+    == Outlook { verdict: :loses_position(["port", "starboard"]) }
+  expect outlook(damaged_ship(), 180.0, wind: 50.0) == Outlook { verdict: :not_simulated }
   expect outlook(all_passing(spaced(20, 10.0)), 270.0) == Outlook { verdict: :not_simulated }
 }
 

@@ -14,7 +14,8 @@ test "worst-case verdicts, worked by hand" {
   expect index.worst_verdict(names, 180.0, now) == :holds(limited(40.0, []))
   expect index.worst_verdict(names, 90.0, now) == :loses_position(["port"])
   expect index.worst_verdict(names, 60.0, wind_of(25.0)) == :loses_position(["port", "starboard"])
-  expect index.worst_verdict(names, 0.0, wind_of(50.0)) == :not_simulated
+  expect index.worst_verdict(names, 0.0, wind_of(50.0)) == :loses_position(["port", "starboard"])
+  expect index.worst_verdict(names, 180.0, wind_of(50.0)) == :not_simulated
 }
 
 test "a case that isn't listed has no effect" {

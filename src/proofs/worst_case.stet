@@ -75,3 +75,19 @@ internal proof fn clear_heading_holds(
 
   grids.axis_rises(index.grid.winds)
 }
+
+// A stronger current or higher waves never raise a case's height.
+internal proof fn heights_never_rise(index: Index, name: Text, results: Table) {
+  require index.stores(name, results)
+  claim every at in 0..index.grid.headings.size {
+    every milder: grids.Levels {
+      every worse: grids.Levels {
+        if is_within(worse, index.grid)
+            and milder.current <= worse.current
+            and milder.wave <= worse.wave {
+          index.height(name, at, worse) <= index.height(name, at, milder)
+        }
+      }
+    }
+  }
+}
