@@ -53,6 +53,31 @@ test "exactly the figure is enough" {
   expect outlook(index, 90.0, enough: 16.0).advice == turn(-90.0, 0.0, limited(40.0, []))
 }
 
+// As floats, 20 - 15.3 is a hair under 4.7, and so are the other margins that should be enough
+// here.
+test "a ship that has exactly enough, in decimals, is told to stay" {
+  index = one_case([20, 20, 20, 20, 20, 20, 40, 20, 20, 20, 20, 20])
+  found = outlook(index, 0.0, enough: 4.7, wind: 15.3)
+  expect found.verdict == :holds(limited(20.0, ["pod"], wind: 15.3))
+  expect found.advice == Advice.stay
+  expect outlook(index, 0.0, enough: 4.700001, wind: 15.3).advice
+    == turn(180.0, 180.0, limited(40.0, [], wind: 15.3))
+}
+
+test "a limit of 8.2 in a wind of 3.2 has 5 to spare" {
+  grid = Grid.new(spaced(12, 30.0), [8.2, 40.0], [0.0], [0.0])
+  results = Table.filled_by(grid, (heading, weather) => heading == 180.0 or weather.wind == 8.2)
+  var index = Index.new(grid)
+  index.add("pod", results, stray => fail stray)
+  expect outlook(index, 0.0, enough: 5.0, wind: 3.2).advice == Advice.stay
+}
+
+test "the turn stops at a heading that has exactly enough, in decimals" {
+  index = one_case([20, 30, 40, 20, 20, 20, 20, 20, 20, 20, 20, 20])
+  expect outlook(index, 0.0, enough: 13.9, wind: 16.1).advice
+    == turn(30.0, 30.0, limited(30.0, ["pod"], wind: 16.1))
+}
+
 test "if no heading has enough, the advice is for the highest limit" {
   index = working_ship()
   expect outlook(index, 90.0, enough: 30.0).advice == turn(-90.0, 0.0, limited(40.0, []))
