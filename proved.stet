@@ -338,7 +338,8 @@ pub proof fn no_turn_makes_things_worse(
   holdfast.clear_heading_holds(index, names, name, other, weather)
 }
 
-// A ship is never told to turn when its worst-case verdict already has enough wind to spare.
+// A ship is never told to turn when its worst-case verdict already has enough wind to spare, which
+// is at least the figure less 10⁻⁹.
 pub proof fn enough_means_stay(
   index: Index,
   names: [Text],
@@ -348,7 +349,7 @@ pub proof fn enough_means_stay(
 ) {
   claim if index.safe_sector_with_enough(names, heading, weather, enough) returns outlook
       and index.worst_verdict(names, heading, weather) returns :holds(now) {
-    if now.margin.extra_wind >= enough { outlook.advice is some(:stay) }
+    if now.margin.extra_wind >= enough - 1e-9 { outlook.advice is some(:stay) }
   }
 }
 

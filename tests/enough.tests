@@ -210,6 +210,22 @@ test "the margin that's shown is enough, and the next float up isn't" {
   }
 }
 
+type Hundredths = Int where 1 <= it <= 20_000
+
+// The margin at 30° is worked out in whole hundredths, so it's known without any rounding.
+test "any margin in decimals is enough for itself, and not for a millionth more" (
+  limit: Hundredths,
+) {
+  index = rising_ship(F64(limit) / 100.0)
+  for hundredths in 0..3 * limit / 4 by 37 {
+    (wind, enough) = (F64(hundredths) / 100.0, F64(limit - hundredths) / 100.0)
+    for heading in [0.0, 30.0] {
+      expect advised_heading(index, heading, enough, wind) == 30.0
+      expect advised_heading(index, heading, enough + 1e-6, wind) == 60.0
+    }
+  }
+}
+
 test "the figure is compared as a float" {
   expect advised_heading(rising_ship(0.3), 30.0, enough: 0.2, wind: 0.1) == 60.0
 }

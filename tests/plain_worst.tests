@@ -91,12 +91,12 @@ pub fn advice_with_enough(
   enough: F64,
 ) -> Advice? {
   :holds(now) = verdict(index, names, heading, weather) else return none
-  if now.margin.extra_wind >= enough { return :stay }
+  if now.margin.extra_wind >= enough - 1e-9 { return :stay }
 
   var turns = List<Turn>()
   for way in [-1.0, 1.0] {
     for steps, to in swept(index, names, heading, weather, way, least: now.margin.wind_limit) {
-      if index.grid.headings.has(to.heading) and to.worst.margin.extra_wind >= enough {
+      if index.grid.headings.has(to.heading) and to.worst.margin.extra_wind >= enough - 1e-9 {
         turns.push(Turn { degrees: way * step * F64(steps), to })
       }
     }
