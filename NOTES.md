@@ -26,7 +26,8 @@
 11. Every heading in my sector holds for every listed case, and no wider arc does.
 12. An advised turn never takes me through a heading that loses position, isn't simulated or has a
     lower wind limit than I have now.
-13. If I say how much wind to spare is enough, I'm never told to turn when I already have it.
+13. If I say how much wind to spare is enough, I'm never told to turn when I already have it. I have
+    it if my extra wind is at least the figure less 10⁻⁹.
 14. The figure only changes the advice. If I give none, I'm advised to go for the highest limit, and
     my program has no error about a figure to handle.
 15. If I'm told that the ship loses position, I'm told so in all worse weather at that heading, with
@@ -39,8 +40,6 @@
   fall on either side of the limit. 0° to 30.05° is too wide, but 10° to 40.05° is a hair under.
 - Turns are measured as floats too, so two that are written as equally long may not tie. From 0°,
   352.8° is a hair nearer than 7.2°.
-- The figure that's enough is compared with a margin's `extra_wind` as a float. In a wind of 0.1, a
-  limit of 0.3 is a hair short of having 0.2 to spare.
 - A bad figure is reported before a bad list or a broken reading.
 - No failure case is taken to be worse than another. Each is a name, and is answered from its own
   table.

@@ -378,8 +378,8 @@ pub proof fn advice_gives_enough_or_is_the_usual(
   claim if index.safe_sector_with_enough(names, heading, weather, enough) returns outlook
       and index.safe_sector(names, heading, weather) returns usual {
     identical(outlook.advice, usual.advice) or match (outlook.advice, outlook.verdict) {
-      (some(:turn(turn)), _) => turn.to.worst.margin.extra_wind >= enough
-      (some(:stay), :holds(now)) => now.margin.extra_wind >= enough
+      (some(:turn(turn)), _) => turn.to.worst.margin.extra_wind >= enough - 1e-9
+      (some(:stay), :holds(now)) => now.margin.extra_wind >= enough - 1e-9
       else => false
     }
   }

@@ -122,10 +122,10 @@ pub fn Index.safe_sector(self, failure_cases: [Text], heading: F64, weather: Wea
   @outlook(failure_cases, heading, weather, enough: none)
 }
 
-// This is `safe_sector` for a ship that only wants `enough` wind to spare. If it has that, the
-// advice is to stay. Otherwise it's the shortest turn to one of the grid's headings that does,
-// without ever having a lower limit than now. A tie goes to the higher limit, and then toward
-// rising degrees. If there's no such turn, the advice is `safe_sector`'s.
+// This is `safe_sector` for a ship that only wants `enough` wind to spare, less 10⁻⁹ for rounding.
+// If it has that, the advice is to stay. Otherwise it's the shortest turn to one of the grid's
+// headings that does, without ever having a lower limit than now. A tie goes to the higher limit,
+// and then toward rising degrees. If there's no such turn, the advice is `safe_sector`'s.
 //
 // It's a call of its own so that the callers of `safe_sector` don't have to handle BadEnough.
 pub fn Index.safe_sector_with_enough(
@@ -198,7 +198,7 @@ fn Index.outlook(
   proof clear_is_the_same(self, lowest, failure_cases, levels)
   proof grids.axis_rises(@grid.winds)
   sector = turning.sector(@grid, lowest, before, after, levels.wind + 1)
-  if enough is some(figure) and now.margin.extra_wind >= figure {
+  if enough is some(figure) and is_enough(now.margin, figure) {
     return Outlook { verdict, sector, advice: :stay }
   }
 
@@ -230,13 +230,18 @@ fn Index.turn_for_more(
   if enough is some(figure) {
     now = min(lowest[before], lowest[after])
     gains_enough =
-      lowest.map(height => height > now and margin(@grid.winds, height, wind).extra_wind >= figure)
+      lowest.map(height => height > now and is_enough(margin(@grid.winds, height, wind), figure))
     nearest = turning.nearest_turn(@grid, lowest, gains_enough, before, after, heading)
     if nearest is not none { return nearest }
   }
 
   turning.best_turn(@grid, lowest, before, after, heading)
 }
+
+// Decimals round as floats, so 20 - 15.3 is a hair under 4.7. A margin may be this much short.
+const wind_tolerance = 1e-9
+
+fn is_enough(margin: Margin, figure: F64) -> Bool { margin.extra_wind >= figure - wind_tolerance }
 
 // Returns where the named cases are in the index, in rising order and each once.
 fn Index.positions_of(self, names: [Text]) -> List<Size> fails NoCases | UnknownCase {

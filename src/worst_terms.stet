@@ -229,5 +229,5 @@ spec fn Index.is_outlook(
 }
 
 spec fn has_enough(verdict: WorstVerdict, enough: F64) -> Bool {
-  verdict is :holds(worst) and worst.margin.extra_wind >= enough
+  verdict is :holds(worst) and worst.margin.extra_wind >= enough - 1e-9
 }

@@ -183,7 +183,7 @@ fn time_enough(index: Index, names: [Text]) {
       outlook = index.safe_sector_with_enough(names, 360.0 * rng.float(), weather, enough)
       if (outlook.advice else panic("the ship should hold")) is :turn(turn) {
         turns += 1
-        gains += Int(turn.to.worst.margin.extra_wind >= enough)
+        gains += Int(turn.to.worst.margin.extra_wind >= enough - 1e-9)
       }
     }
 

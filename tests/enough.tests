@@ -197,15 +197,15 @@ fn advised_heading(index: Index, heading: F64, enough: F64, wind: F64) -> F64 {
 }
 
 // In some of these winds, the margin is a step short of the plain difference.
-test "the margin that's shown is enough, and the next float up isn't" {
+test "the margin that's shown is enough for a figure up to 10⁻⁹ higher, and no more" {
   index = rising_ship(each(0.3, 0.9, 20.3))
   for hundredths in 0..75 {
     wind = index.grid.winds[1] * F64(hundredths) / 100.0
     :holds(shown) = index.verdict("pod", 30.0, wind_of(wind)) else panic("the ship should hold")
-    more = shown.extra_wind.nextafter(F64.infinity())
     for heading in [0.0, 30.0] {
       expect advised_heading(index, heading, shown.extra_wind, wind) == 30.0
-      expect advised_heading(index, heading, more, wind) == 60.0
+      expect advised_heading(index, heading, shown.extra_wind + 0.9999e-9, wind) == 30.0
+      expect advised_heading(index, heading, shown.extra_wind + 1.0001e-9, wind) == 60.0
     }
   }
 }
@@ -226,6 +226,11 @@ test "any margin in decimals is enough for itself, and not for a millionth more"
   }
 }
 
-test "the figure is compared as a float" {
-  expect advised_heading(rising_ship(0.3), 30.0, enough: 0.2, wind: 0.1) == 60.0
+test "a margin may be just 10⁻⁹ short of the figure" {
+  expect advised_heading(rising_ship(0.3), 30.0, enough: 0.2, wind: 0.1) == 30.0
+
+  // The margin is exactly 10⁻⁹, and the float after 2 × 10⁻⁹ is too much for it.
+  tiny = rising_ship(1e-9)
+  expect advised_heading(tiny, 30.0, enough: 2e-9, wind: 0.0) == 30.0
+  expect advised_heading(tiny, 30.0, enough: 2e-9.nextafter(1.0), wind: 0.0) == 60.0
 }
