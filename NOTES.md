@@ -1,11 +1,7 @@
 # Notes
 
 ## Open questions about the spec
-- **What if the nearest heading that has enough can't be reached safely?** The ticket says to advise
-  the nearest, but the way there may break rule 12, which the ticket doesn't name. Rule 12 is kept,
-  and nearness is the length of a turn that it allows. So the advice may be a farther heading, or
-  the long way round. If no heading that has enough can be reached, the advice is what it is with no
-  figure, which may be to stay. Is that what's wanted?
+None.
 
 ## Rules that must always hold
 1. I'm never told that the ship holds where the table says that it fails, in that weather or in any
@@ -25,7 +21,8 @@
     it, and with the least of their margins.
 11. Every heading in my sector holds for every listed case, and no wider arc does.
 12. An advised turn never takes me through a heading that loses position, isn't simulated or has a
-    lower wind limit than I have now.
+    lower wind limit than I have when I ask, even if that sends me the long way round or leaves me
+    short of enough.
 13. If I say how much wind to spare is enough, I'm never told to turn when I already have it. I have
     it if my extra wind is at least the figure less 10⁻⁹.
 14. The figure only changes the advice. If I give none, I'm advised to go for the highest limit, and

@@ -153,6 +153,14 @@ test "the turn for enough never crosses a gap that isn't simulated" {
   expect outlook(index, 0.0, enough: 10.0).advice == turn(-60.0, 300.0, limited(30.0, ["pod"]))
 }
 
+// This is the limit that README.md gives. From 30°, the way to 120° passes a lower limit at 90°.
+test "advice that's asked for part of the way round may drop the turn" {
+  index = one_case([20, 30, 30, 20, 40, 10, 10, 10, 10, 10, 10, 10])
+  expect outlook(index, 0.0, enough: 20.0).advice == turn(120.0, 120.0, limited(40.0, []))
+  expect outlook(index, 30.0, enough: 20.0).advice == Advice.stay
+  expect outlook(index, 61.0, enough: 20.0).advice == turn(59.0, 120.0, limited(40.0, []))
+}
+
 // Only the advice may differ from the answer with no figure.
 fn expect_plain_outlook(index: Index, names: [Text], heading: F64, weather: Weather, enough: F64) {
   expect index.safe_sector_with_enough(names, heading, weather, enough) == Outlook {
