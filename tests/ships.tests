@@ -22,6 +22,18 @@ pub fn index_with(headings: [F64], cases: [(Text, List<Int>)]) -> Index {
 
 pub fn one_case(limits: [Int]) -> Index { index_with(spaced(12, 30.0), [("pod", copy limits)]) }
 
+// The headings are 0°, 7.2° and so on, as they're written in decimals. Each has the usual limit,
+// unless it's listed with another.
+pub fn fiftieths(usual: Int, others: [(F64, Int)]) -> Index {
+  headings = List.filled_by(50, i => F64(72 * i) / 10.0)
+  var limits = List.filled(50, usual)
+  for (heading, limit) in others {
+    limits[headings.find(heading) else panic("off the grid")] = limit
+  }
+
+  index_with(headings, [("pod", limits)])
+}
+
 pub const all_three: List<Text> = ["intact", "port", "starboard"]
 
 pub fn damaged_ship() -> Index {
