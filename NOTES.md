@@ -14,7 +14,8 @@ None.
 6. The best headings are just those that hold, with the most margin first.
 7. A saved index gives the same answers when I load it, and a damaged one is refused.
 8. I'm never told that the ship holds at a heading, unless it's on the grid, or between two grid
-   headings less than 30.05° apart that both allow it.
+   headings less than 30.05° apart that both allow it. A heading that has to be wrapped, and is
+   then less than 10⁻⁹° from one of the grid's, counts as that one in all of these rules.
 9. A heading on the grid is answered from its own runs, however far away its neighbors are. One in
    a gap under 30.05° gets the worse of its two neighbors' answers.
 10. I'm told that the ship holds for a list of failure cases just where it holds for every case on
@@ -31,8 +32,8 @@ None.
     at least the same cases named.
 
 ## Other rules that a user would notice
-- A heading outside 0° to 360° is wrapped in floating point, so it may land a hair beside a grid
-  heading. It then needs both neighbors to pass, and in a wide gap it's `:not_simulated`.
+- A wrapped heading's distance from the grid's is measured as a float, after it's wrapped. If two
+  within 10⁻⁹° are exactly as near, it counts as the one toward rising degrees.
 - A gap is measured between the headings as floats, so one that's written as exactly 30.05° can
   fall on either side of the limit. 0° to 30.05° is too wide, but 10° to 40.05° is a hair under.
 - Turns are measured as floats too, so two that are written as equally long may not tie. From 0°,

@@ -220,15 +220,23 @@ spec fn is_beyond(values: [F64], reading: F64) -> Bool {
 // lets a 30° grid through when its headings were rounded.
 const wide_gap = 30.05
 
+// Decimals round as floats, so 367.2° wraps to a hair under 7.2°. Angles that differ by less than
+// this are taken to be the same.
+pub const angle_tolerance = 1e-9
+
 // Returns the positions of the simulated headings on either side of a heading, going around the
-// circle. They're the same if the heading is on the grid. It returns none if they're 30.05° or more
-// apart.
+// circle. They're the same if the heading is on the grid, or had to be wrapped and is then within
+// the tolerance of it. It returns none if they're 30.05° or more apart.
 pub fn headings_around(grid: Grid, heading: F64) -> (Size, Size)? fails BadReading {
   claim succeeds == heading.is_finite()
 
   // That std's floor_mod gives a number on the circle is only tested.
   claim if succeeds and 0.0 <= wrapped(heading) < 360.0 {
-    if result is some((from, to)) {
+    if wraps_onto_grid(grid.headings, heading) {
+      result is some((from, to))
+        and from == to
+        and is_nearest(grid.headings, from, wrapped(heading))
+    } else if result is some((from, to)) {
       is_between(grid.headings, from, to, wrapped(heading))
         and not is_in_wide_gap(grid.headings, from, to, wrapped(heading))
     } else {
@@ -242,17 +250,32 @@ pub fn headings_around(grid: Grid, heading: F64) -> (Size, Size)? fails BadReadi
   degrees = wrap(heading)
   headings = grid.headings
   last = headings.size - 1
-  after = headings.partition_point(value => value <= degrees)
-  if after > 0 and headings[after - 1] == degrees { return (after - 1, after - 1) }
-  if 0 < after <= last {
-    if is_narrow_gap(grid, after - 1) { (after - 1, after) } else { none }
-  } else {
-    if is_narrow_gap(grid, last) { (last, 0) } else { none }
+  next = headings.partition_point(value => value <= degrees)
+  (before, after) = if 0 < next <= last { (next - 1, next) } else { (last, 0) }
+  proof neighbors_are_nearest(grid, before, after, degrees)
+  if headings[before] == degrees { return (before, before) }
+
+  if degrees != heading {
+    (fall, rise) = (span(headings[before], degrees), span(degrees, headings[after]))
+    nearest = if rise <= fall { after } else { before }
+    if min(fall, rise) < angle_tolerance { return (nearest, nearest) }
   }
+
+  if is_narrow_gap(grid, before) { (before, after) } else { none }
 }
 
 pub fn wrap(heading: F64) -> F64 {
   if 0.0 <= heading < 360.0 { heading } else { heading.floor_mod(360.0) }
+}
+
+// Returns the degrees from one heading, rising, to another. Across north it subtracts first, which
+// is exact for a turn of up to 180°, so rounding can't part two turns that are equally long.
+pub fn span(from: F64, to: F64) -> F64 {
+  claim if 0.0 <= from < 360.0 and 0.0 <= to < 360.0 {
+    result >= 0.0 and (result > 0.0 or from == to)
+  }
+
+  if from <= to { to - from } else { (360.0 - from) + to }
 }
 
 // Whether the headings between one of the grid's and the next, going around the circle, are
@@ -269,6 +292,18 @@ pub fn is_narrow_gap(grid: Grid, from: Size) -> Bool {
 pub spec fn wrapped(heading: F64) -> F64 {
   if 0.0 <= heading < 360.0 { heading } else { heading.floor_mod(360.0) }
 }
+
+// Whether a heading has to be wrapped, and is then less than 10⁻⁹° from one of the grid's.
+spec fn wraps_onto_grid(headings: [F64], heading: F64) -> Bool {
+  not (0.0 <= heading < 360.0) and any run in headings { distance(run, wrapped(heading)) < 1e-9 }
+}
+
+spec fn is_nearest(headings: [F64], at: Int, heading: F64) -> Bool {
+  headings.get(at) is some(nearest)
+    and every run in headings { distance(nearest, heading) <= distance(run, heading) }
+}
+
+spec fn distance(a: F64, b: F64) -> F64 { min(span(a, b), span(b, a)) }
 
 spec fn next_heading(headings: [F64], from: Int) -> Int {
   if from == headings.size - 1 { 0 } else { from + 1 }
@@ -315,4 +350,29 @@ pub spec fn is_just_before(headings: [F64], end: F64, heading: F64) -> Bool {
   0.0 <= heading < 360.0
     and heading != end
     and every other in headings { other == end or not is_on_arc(heading, end, other) }
+}
+
+// Rounding never makes a part of an arc longer than the whole.
+pub proof fn part_is_shorter(from: F64, middle: F64, to: F64) {
+  require 0.0 <= from < 360.0, 0.0 <= to < 360.0
+  claim if is_on_arc(from, to, middle) {
+    span(from, middle) <= span(from, to) and span(middle, to) <= span(from, to)
+  }
+}
+
+// Either way round, none of the grid's headings is nearer than the neighbor on that side.
+proof fn neighbors_are_nearest(grid: Grid, before: Size, after: Size, heading: F64) {
+  require before < grid.headings.size, after < grid.headings.size
+  claim every run in grid.headings {
+    if 0.0 <= heading < 360.0 and is_between(grid.headings, before, after, heading) {
+      span(grid.headings[before], heading) <= span(run, heading)
+        and span(heading, grid.headings[after]) <= span(heading, run)
+    }
+  } by {
+    axis_rises(grid.headings)
+    if 0.0 <= heading < 360.0 {
+      part_is_shorter(run, grid.headings[before], heading)
+      part_is_shorter(heading, grid.headings[after], run)
+    }
+  }
 }

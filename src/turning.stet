@@ -2,7 +2,7 @@
 
 part proofs/turning
 
-import ./grid as grids { Grid }
+import ./grid as grids { Grid, span }
 
 // An arc runs from its first heading through rising degrees to its second, across north if need be.
 // Both are on the grid, and they may be the same.
@@ -259,16 +259,6 @@ fn turn_to_goal(
       (at, -span(grid.headings[at], heading))
     }
   }
-}
-
-// Returns the degrees from one heading, rising, to another. Across north it subtracts first, which
-// is exact for a turn of up to 180°, so rounding can't part two turns that are equally long.
-fn span(from: F64, to: F64) -> F64 {
-  claim if 0.0 <= from < 360.0 and 0.0 <= to < 360.0 {
-    result >= 0.0 and (result > 0.0 or from == to)
-  }
-
-  if from <= to { to - from } else { (360.0 - from) + to }
 }
 
 // Returns where a turn has to stop, or none if it can go all the way around.

@@ -202,7 +202,9 @@ fn Index.outlook(
     return Outlook { verdict, sector, advice: :stay }
   }
 
-  (at, degrees) = @turn_for_more(lowest, before, after, grids.wrap(heading), weather.wind, enough)
+  // A heading that counts as one of the grid's turns from exactly there.
+  start = if before == after { @grid.headings[before] } else { grids.wrap(heading) }
+  (at, degrees) = @turn_for_more(lowest, before, after, start, weather.wind, enough)
     else return Outlook { verdict, sector, advice: :stay }
 
   to = @worst_choice(listed, rows, at, lowest[at], weather.wind)

@@ -201,7 +201,8 @@ spec fn Index.is_harmless(
 }
 
 // Whether this is right for a heading and weather that were simulated, whatever is enough. The
-// heading has been wrapped, and lies between `from` and `to`.
+// heading has been wrapped, and lies between `from` and `to`, or counts as that one if they're the
+// same.
 spec fn Index.is_outlook(
   self,
   shown: Outlook,
@@ -212,19 +213,20 @@ spec fn Index.is_outlook(
   levels: grids.Levels,
   wind: F64,
 ) -> Bool {
-  is_on_circle = 0.0 <= heading < 360.0
+  start = if from == to and @grid.headings.get(from) is some(run) { run } else { heading }
+  is_on_circle = 0.0 <= start < 360.0
   lowest = min(@worst_height(names, from, levels), @worst_height(names, to, levels))
   @is_worst_verdict(shown.verdict, names, from, to, levels, wind)
     and (shown.sector is not none) == (shown.verdict is :holds(_))
     and (shown.advice is not none) == (shown.verdict is :holds(_))
     and (if is_on_circle and shown.sector is some(sector) {
-      turning.is_inside(sector, heading) and @is_widest(sector, names, levels)
+      turning.is_inside(sector, start) and @is_widest(sector, names, levels)
     })
     and if shown.advice is some(:turn(turn)) {
       @is_worst_choice(turn.to, names, levels, wind)
         and shown.verdict is :holds(now)
         and turn.to.worst.margin.wind_limit > now.margin.wind_limit
-        and if is_on_circle { @is_harmless(turn, names, heading, levels, lowest) }
+        and if is_on_circle { @is_harmless(turn, names, start, levels, lowest) }
     }
 }
 

@@ -105,14 +105,6 @@ proof fn stop_is_an_end(grid: Grid, heights: [Size], at: Int, way: Way, least: I
   grids.axis_rises(grid.headings)
 }
 
-// Rounding never makes a part of an arc longer than the whole.
-proof fn part_is_shorter(from: F64, middle: F64, to: F64) {
-  require 0.0 <= from < 360.0, 0.0 <= to < 360.0
-  claim if grids.is_on_arc(from, to, middle) {
-    span(from, middle) <= span(from, to) and span(middle, to) <= span(from, to)
-  }
-}
-
 // A turn is no longer than one that goes on past its end, either way.
 proof fn stopping_is_shorter(grid: Grid, heading: F64, end: F64) {
   claim every target in grid.headings {
@@ -122,8 +114,8 @@ proof fn stopping_is_shorter(grid: Grid, heading: F64, end: F64) {
     }
   } by {
     if 0.0 <= heading < 360.0 {
-      part_is_shorter(heading, end, target)
-      part_is_shorter(target, end, heading)
+      grids.part_is_shorter(heading, end, target)
+      grids.part_is_shorter(target, end, heading)
     }
   }
 }
