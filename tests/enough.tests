@@ -7,8 +7,8 @@ import random
 import /src/helpers { spaced }
 import ./plain_worst
 import ./ships {
-  Bump, bumpy_ship, index_with, limited, one_case, random_list, random_ship, random_weather, turn,
-  wind_of,
+  Bump, bumpy_ship, fiftieths, index_with, limited, one_case, random_list, random_ship,
+  random_weather, turn, wind_of,
 }
 
 const both: List<Text> = ["port", "starboard"]
@@ -95,6 +95,20 @@ test "a higher limit only wins if it's as near" {
   expect outlook(index, 0.0, enough: 10.0).advice == turn(-60.0, 300.0, limited(40.0, []))
   expect outlook(index, 10.0, enough: 10.0).advice == turn(50.0, 60.0, limited(30.0, ["pod"]))
   expect outlook(index, 10.0, enough: none).advice == turn(-70.0, 300.0, limited(40.0, []))
+}
+
+// As floats, 352.8° is a hair nearer to 0° than 7.2° is.
+test "of two turns that are equally long in decimals, the higher limit wins" {
+  index = fiftieths(20, [(7.2, 40), (352.8, 30)])
+  expect outlook(index, 0.0, enough: 10.0).advice == turn(7.2, 7.2, limited(40.0, []))
+  expect outlook(index, 359.999999, enough: 10.0).advice
+    == turn(352.8 - 359.999999, 352.8, limited(30.0, ["pod"]))
+}
+
+test "if their limits are equal too, the one toward rising degrees wins" {
+  (index, advice) = (fiftieths(20, [(7.2, 40), (352.8, 40)]), turn(7.2, 7.2, limited(40.0, [])))
+  expect outlook(index, 0.0, enough: none).advice == advice
+  expect outlook(index, 0.0, enough: 10.0).advice == advice
 }
 
 test "there's still only a verdict where the ship doesn't hold" {
