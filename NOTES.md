@@ -36,8 +36,8 @@ None.
   within 10⁻⁹° are exactly as near, it counts as the one toward rising degrees.
 - A gap is measured between the headings as floats, so one that's written as exactly 30.05° can
   fall on either side of the limit. 0° to 30.05° is too wide, but 10° to 40.05° is a hair under.
-- Turns are measured as floats too, so two that are written as equally long may not tie. From 0°,
-  352.8° is a hair nearer than 7.2°.
+- Only turns in opposite directions tie within 10⁻⁹°. Of two headings with enough that lie the same
+  way, the first is advised, however close the second is.
 - A bad figure is reported before a bad list or a broken reading.
 - No failure case is taken to be worse than another. Each is a name, and is answered from its own
   table.

@@ -91,6 +91,7 @@ pub spec fn is_safe_gain(
 }
 
 // Whether a turn is given if a goal can be reached one way, and is no longer than the turn there.
+// If it goes the other way, it may be longer by less than 10⁻⁹°.
 spec fn misses_no_goal(
   turn: (Size, F64)?,
   headings: [F64],
@@ -109,8 +110,9 @@ spec fn misses_no_goal(
       turn is some((_, degrees))
         and if 0.0 <= heading < 360.0
             and is_start(headings, heights, before, after, heading, least) {
-              degrees.abs()
-                <= if way == :rising { span(heading, target) } else { span(target, heading) }
+              length = if way == :rising { span(heading, target) } else { span(target, heading) }
+              is_other_way = if way == :rising { degrees < 0.0 } else { degrees > 0.0 }
+              degrees.abs() <= length or (is_other_way and degrees.abs() - length < 1e-9)
             }
     }
   }
@@ -190,7 +192,8 @@ pub fn best_turn(
   proof open_is_clear(grid, heights, after, up, now)
   proof open_is_clear(grid, heights, down, before, now)
   (rise, fall) = (span(heading, grid.headings[up]), span(grid.headings[down], heading))
-  is_up_better = heights[up] > heights[down] or (heights[up] == heights[down] and rise <= fall)
+  is_up_better =
+    heights[up] > heights[down] or (heights[up] == heights[down] and not is_shorter(fall, rise))
   if is_up_better { (up, rise) } else { (down, -fall) }
 }
 
@@ -217,9 +220,15 @@ pub fn nearest_turn(
   falling = turn_to_goal(grid, heights, is_goal, before, after, heading, :falling)
   (up, rise) = rising else return falling
   (down, fall) = falling else return rising
-  is_up_better = rise < -fall or (rise == -fall and heights[up] >= heights[down])
+  proof near_tie_carries(rise, fall)
+  is_up_better =
+    is_shorter(rise, -fall) or (not is_shorter(-fall, rise) and heights[up] >= heights[down])
   if is_up_better { rising } else { falling }
 }
+
+// Whether a turn is shorter than one the other way, by more than rounding. As floats, 352.8° is a
+// hair nearer to 0° than 7.2° is.
+fn is_shorter(length: F64, other: F64) -> Bool { other - length >= grids.angle_tolerance }
 
 // Returns the turn to the first goal that can be reached one way.
 fn turn_to_goal(
@@ -238,7 +247,7 @@ fn turn_to_goal(
   }
 
   claim if 0.0 <= heading < 360.0 and result is some((_, degrees)) {
-    if way == :rising { degrees >= 0.0 } else { degrees <= 0.0 }
+    if way == :rising { 0.0 <= degrees <= 720.0 } else { -720.0 <= degrees <= 0.0 }
   }
 
   claim misses_no_goal(result, grid.headings, heights, is_goal, before, after, heading, way)

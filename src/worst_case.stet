@@ -103,7 +103,7 @@ pub fn Index.worst_best_headings(
 // Gives the worst-case verdict at the ship's heading. If that holds, it also gives the widest
 // unbroken arc around the heading on which it holds everywhere, and the advice. That's the
 // shortest turn to the highest wind limit that can be reached without ever having a lower one than
-// now. Of two that are equally short, it's the one toward rising degrees.
+// now. Of two that are equally short, to within 10⁻⁹°, it's the one toward rising degrees.
 pub fn Index.safe_sector(self, failure_cases: [Text], heading: F64, weather: Weather) -> Outlook
     fails NoCases | UnknownCase | BadReading {
   claim never panics except [spare_wind]

@@ -37,7 +37,8 @@ pub fn best_headings(index: Index, names: [Text], weather: Weather) -> List<Wors
 }
 
 // The grid's headings have to be multiples of 7.5°, and the ship's a multiple of this. A turn in
-// these steps then meets each of the grid's headings, and some heading in each gap.
+// these steps then meets each of the grid's headings, and some heading in each gap. Two turns that
+// are within 10⁻⁹° of each other are then exactly as long.
 const step = 3.75
 
 // Lists each heading and its margin, turning one way for as long as the limit is at least `least`.

@@ -85,9 +85,9 @@ test "a tie across north isn't lost to rounding" {
   expect outlook(index, heading).advice == turn(10.0 + heading, ahead, limited(30.0, ["pod"]))
 }
 
-test "turns are compared as floats" {
+test "a tie isn't lost to the rounding of decimals" {
   index = index_with([0.0, 7.2, 352.8], [("pod", [20, 30, 30])])
-  expect outlook(index, 0.0).advice == turn(352.8 - 360.0, 352.8, limited(30.0, ["pod"]))
+  expect outlook(index, 0.0).advice == turn(7.2, 7.2, limited(30.0, ["pod"]))
 }
 
 test "the turn goes the long way if the short way is barred" {

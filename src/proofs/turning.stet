@@ -120,6 +120,21 @@ proof fn stopping_is_shorter(grid: Grid, heading: F64, end: F64) {
   }
 }
 
+// A turn that ties with or beats one the other way does so with any longer one too.
+proof fn near_tie_carries(rise: F64, fall: F64) {
+  claim every longer: F64 {
+    if 0.0 <= rise <= 720.0 and -720.0 <= fall <= 0.0 {
+      (if fall.abs() <= longer < rise.abs()
+          and (is_shorter(rise, -fall) or not is_shorter(-fall, rise)) {
+        rise.abs() - longer < 1e-9
+      })
+        and if rise.abs() <= longer < fall.abs() and not is_shorter(rise, -fall) {
+          fall.abs() - longer < 1e-9
+        }
+    }
+  }
+}
+
 // How many steps are left before a turn is back at its start.
 spec fn steps_left(start: Int, at: Int, way: Way, count: Int) -> Int {
   ahead = if way == :rising { start - at } else { at - start }
