@@ -145,6 +145,9 @@ pub proof fn alarm_stays_on(
       and index.verdict(name, heading, worse) returns later {
     later is :loses_position
   }
+
+  // A height that's too low for the wind stays so. Without this, a proof is only found by luck.
+  holdfast.heights_never_rise(index, name, results)
 }
 
 // A case that a list names as losing position is still named in all worse weather.
