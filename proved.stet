@@ -146,7 +146,7 @@ pub proof fn alarm_stays_on(
     later is :loses_position
   }
 
-  // A height that's too low for the wind stays so. Without this, a proof is only found by luck.
+  // A height that's too low for the wind stays too low.
   holdfast.heights_never_rise(index, name, results)
 }
 

@@ -186,9 +186,6 @@ pub fn round_capped(grid: Grid, weather: Weather) -> Levels {
     and is_rounded_up(grid.currents, grid.capped(weather).current, result.current)
     and is_rounded_up(grid.waves, grid.capped(weather).wave, result.wave)
 
-  proof axis_rises(grid.winds)
-  proof axis_rises(grid.currents)
-  proof axis_rises(grid.waves)
   Levels {
     wind: round_up(grid.winds, weather.wind) else (grid.winds.size - 1),
     current: round_up(grid.currents, weather.current) else (grid.currents.size - 1),
@@ -369,7 +366,6 @@ proof fn neighbors_are_nearest(grid: Grid, before: Size, after: Size, heading: F
         and span(heading, grid.headings[after]) <= span(heading, run)
     }
   } by {
-    axis_rises(grid.headings)
     if 0.0 <= heading < 360.0 {
       part_is_shorter(run, grid.headings[before], heading)
       part_is_shorter(heading, grid.headings[after], run)
