@@ -1,7 +1,7 @@
 // Indexes 2.4 billion results, checks every height after saving and loading them, and prints how
 // long each call takes.
 
-import holdfast { Cell, Choice, Grid, Index, Table, Weather }
+import holdfast { Cell, Choice, Grid, Index, Outlook, Table, Verdict, Weather, WorstVerdict }
 import random
 import cursor/low_bits
 import /demo/vessel { Thrust }
@@ -27,6 +27,7 @@ fn main() {
   time_questions(index, names)
   time_list_questions(index, names)
   time_enough(index, names)
+  check_storm(index, names)
   check_worst_table(grid)
 }
 
@@ -194,6 +195,41 @@ fn time_enough(index: Index, names: [Text]) {
     if gains != (if enough == 20.0 { turns } else { 0 }) { panic("a turn has the wrong margin") }
     if (turns == 0) != (enough == 0.0) { panic("the wrong ships were told to turn") }
   }
+}
+
+// In a wind beyond the grid, just the cases that fail in its strongest one lose position. Each
+// heading is written a turn and a hair away from the grid's.
+fn check_storm(index: Index, names: [Text]) {
+  (grid, start) = (index.grid, Clock.monotonic())
+  var alarms = 0
+  for heading in grid.headings {
+    for current in grid.currents {
+      (written, weather) = (heading - 360.0 - 1e-10, Weather { wind: 1e300, current, wave: 2.0 })
+      var losing = List<Text>()
+      for i, name in names {
+        loses = passing_winds(grid, thrust_in(i), heading, current, weather.wave) < grid.winds.size
+        if loses { losing.push(name) }
+        expected: Verdict = if loses { :loses_position } else { :not_simulated }
+        if index.verdict(name, written, weather) != expected {
+          panic("{name} is wrong at {heading}°")
+        }
+      }
+
+      verdict: WorstVerdict = if losing.is_empty() {
+        :not_simulated
+      } else {
+        :loses_position(losing)
+      }
+
+      alarms += Int(verdict is :loses_position(_))
+      if index.worst_verdict(names, written, weather) != verdict
+          or index.safe_sector(names, written, weather) != Outlook { verdict } {
+        panic("the worst case is wrong at {heading}°")
+      }
+    }
+  }
+
+  Console.print("beyond the grid: {Clock.monotonic() - start} to check, with {alarms} alarms")
 }
 
 // Only a flat calm fails, so every other cell is a stray pass.
