@@ -1,14 +1,14 @@
 // The advice for a ship that says how much wind to spare is enough.
 
 import holdfast {
-  Advice, BadEnough, BadReading, Grid, Index, NoCases, Outlook, Sector, Table, UnknownCase, Weather,
+  Advice, BadEnough, BadReading, Grid, Index, NoCases, Outlook, Sector, Table, UnknownCase,
 }
 import random
 import /src/helpers { spaced }
-import ./plain_worst
+import ./asking { expect_plain_outlook, limited, outlook, turn, wind_of }
 import ./ships {
-  Bump, bumpy_ship, fiftieths, index_with, limited, one_case, random_list, random_ship,
-  random_weather, turn, wind_of,
+  Bump, bumpy_ship, fiftieths, index_of, index_with, one_case, random_list, random_ship,
+  random_weather,
 }
 
 const both: List<Text> = ["port", "starboard"]
@@ -18,12 +18,6 @@ fn working_ship() -> Index {
     ("port", [40, 40, 30, 20, 10, 10, 10, 10, 20, 20, 30, 40]),
     ("starboard", [40, 30, 30, 20, 20, 10, 10, 10, 10, 20, 30, 30]),
   ])
-}
-
-fn outlook(index: Index, heading: F64, enough: F64?, wind: F64 = 15.0) -> Outlook {
-  (names, weather) = (index.failure_cases(), wind_of(wind))
-  figure = enough else return index.safe_sector(names, heading, weather)
-  index.safe_sector_with_enough(names, heading, weather, figure)
 }
 
 test "a ship that has enough is told to stay" {
@@ -67,9 +61,7 @@ test "a ship that has exactly enough, in decimals, is told to stay" {
 test "a limit of 8.2 in a wind of 3.2 has 5 to spare" {
   grid = Grid.new(spaced(12, 30.0), [8.2, 40.0], [0.0], [0.0])
   results = Table.filled_by(grid, (heading, weather) => heading == 180.0 or weather.wind == 8.2)
-  var index = Index.new(grid)
-  index.add("pod", results, stray => fail stray)
-  expect outlook(index, 0.0, enough: 5.0, wind: 3.2).advice == Advice.stay
+  expect outlook(index_of(results), 0.0, enough: 5.0, wind: 3.2).advice == Advice.stay
 }
 
 test "the turn stops at a heading that has exactly enough, in decimals" {
@@ -175,14 +167,6 @@ test "advice that's asked for part of the way round may drop the turn" {
   expect outlook(index, 61.0, enough: 20.0).advice == turn(59.0, 120.0, limited(40.0, []))
 }
 
-// Only the advice may differ from the answer with no figure.
-fn expect_plain_outlook(index: Index, names: [Text], heading: F64, weather: Weather, enough: F64) {
-  expect index.safe_sector_with_enough(names, heading, weather, enough) == Outlook {
-    ..index.safe_sector(names, heading, weather),
-    advice: plain_worst.advice_with_enough(index, names, heading, weather, enough),
-  }
-}
-
 test "the advice for enough matches the plain version" (seed: u32) {
   var rng = random.new(seed)
   index = random_ship(edit rng)
@@ -208,9 +192,7 @@ fn rising_ship(limit: F64) -> Index {
     (heading, weather) => weather.wind
       <= grid.winds[(heading / 30.0).to_int() else panic("off the grid")],
   )
-  var index = Index.new(grid)
-  index.add("pod", results, stray => fail stray)
-  index
+  index_of(results)
 }
 
 fn advised_heading(index: Index, heading: F64, enough: F64, wind: F64) -> F64 {

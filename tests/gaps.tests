@@ -3,27 +3,16 @@
 import codec
 import holdfast { Choice, Grid, Index, Margin, Table, Verdict, Weather }
 import /src/helpers { spaced }
+import ./asking { at_the_top, holds, judged, wind_of }
+import ./ships { Tenths, all_passing, degrees, index_of, index_with, one_case }
 
-// The winds are 10 and 20, with no current or waves.
-fn index_with(headings: [F64], passes: fn(F64, Weather) -> Bool) -> Index {
-  grid = Grid.new(headings, [10.0, 20.0], [0.0], [0.0])
-  var index = Index.new(grid)
-  index.add("intact", Table.filled_by(grid, passes), stray => fail stray)
-  index
-}
-
-fn all_passing(headings: [F64]) -> Index { index_with(headings, (_, _) => true) }
-
-fn judged(index: Index, heading: F64, wind: F64 = 15.0) -> Verdict {
-  index.verdict("intact", heading, Weather { wind, current: 0.0, wave: 0.0 })
-}
-
-fn holds(extra_wind: F64, wind_limit: F64) -> Verdict {
-  :holds(Margin { extra_wind, wind_limit, is_top_of_grid: wind_limit == 20.0 })
+fn one_sided_ship() -> Index {
+  grid = Grid.new(spaced(20, 10.0), [10.0, 20.0], [0.0], [0.0])
+  index_of(Table.filled_by(grid, (_, _) => true), "intact")
 }
 
 test "a table of 0° to 190° approves nothing on the other side" {
-  expect_one_side(all_passing(spaced(20, 10.0)))
+  expect_one_side(one_sided_ship())
 }
 
 test "an index that was saved under the half-circle limit follows today's" {
@@ -38,19 +27,21 @@ test "an index that was saved under the half-circle limit follows today's" {
   saved = codec.from_hex(hex.replace("\n", "")) else panic("not hex")
   index = Index.from_bytes(saved)
   expect_one_side(index)
-  expect index.to_bytes() == saved and all_passing(spaced(20, 10.0)).to_bytes() == saved
+  expect index.to_bytes() == saved and one_sided_ship().to_bytes() == saved
 }
 
 fn expect_one_side(index: Index) {
   for heading in [270.0, 191.0, 359.0, -90.0] { expect judged(index, heading) == :not_simulated }
-  for heading in [0.0, 185.0, 190.0] { expect judged(index, heading) == holds(5.0, 20.0) }
+  for heading in [0.0, 185.0, 190.0] {
+    expect judged(index, heading) == holds(5.0, 20.0, is_top_of_grid: true)
+  }
 
-  choices = index.best_headings("intact", Weather { wind: 15.0, current: 0.0, wave: 0.0 })
+  choices = index.best_headings("intact", wind_of(15.0))
   expect choices.map(best => best.map(choice => choice.heading)) == spaced(20, 10.0)
 }
 
 test "a heading in a 30° gap gets the worse of its neighbors' answers" {
-  index = index_with(spaced(12, 30.0), (heading, weather) => heading > 0.0 or weather.wind < 20.0)
+  index = one_case([10, 20, 20, 20, 20, 20, 20, 20, 20, 20, 20, 20])
   for heading in [15.0, 345.0] {
     expect judged(index, heading, wind: 8.0) == holds(2.0, 10.0)
     expect judged(index, heading) == :loses_position
@@ -61,15 +52,15 @@ test "a heading in a 30° gap gets the worse of its neighbors' answers" {
 
 test "the limit is 30.05°" {
   index = all_passing([0.0, 30.04, 60.1])
-  expect judged(index, 15.0) == holds(5.0, 20.0)
+  expect judged(index, 15.0) == at_the_top
   expect judged(index, 45.0) == :not_simulated
-  expect judged(index, 60.1) == holds(5.0, 20.0)
+  expect judged(index, 60.1) == at_the_top
   expect judged(all_passing([0.0, 30.05]), 15.0) == :not_simulated
 }
 
 test "the limit is the same across north" {
   heading = each(355.0, 5.0)
-  expect judged(all_passing([10.0, 339.96]), heading) == holds(5.0, 20.0)
+  expect judged(all_passing([10.0, 339.96]), heading) == at_the_top
   expect judged(all_passing([10.0, 339.94]), heading) == :not_simulated
   expect judged(all_passing([10.0, 339.95]), heading) == :not_simulated
 }
@@ -77,7 +68,7 @@ test "the limit is the same across north" {
 test "a 30° grid from radians to three places covers the circle" {
   headings = spaced(12, 30.0).map(heading => heading.to_radians().round_to(3).to_degrees())
   index = all_passing(headings)
-  for heading in 0..360 { expect judged(index, F64(heading)) == holds(5.0, 20.0) }
+  for heading in 0..360 { expect judged(index, F64(heading)) == at_the_top }
 }
 
 test "README.md's example answers at its four headings, and not between them" {
@@ -87,8 +78,7 @@ test "README.md's example answers at its four headings, and not between them" {
     load <= if heading == 0.0 or heading == 180.0 { 35.0 } else { 20.0 }
   })
 
-  var index = Index.new(grid)
-  index.add("intact", results, stray => fail stray)
+  index = index_of(results, "intact")
   now = Weather { wind: 12.5, current: 0.3, wave: 1.2 }
   margin = Margin { extra_wind: 7.5, wind_limit: 20.0, is_top_of_grid: false }
   expect index.verdict("intact", 0.0, now) == :holds(margin)
@@ -97,11 +87,9 @@ test "README.md's example answers at its four headings, and not between them" {
   for wind in [5.0, 25.0] { expect judged(index, 45.0, wind) == :not_simulated }
 }
 
-type Tenths = Int where 0 <= it < 3600
 type Step = Int where 1 <= it <= 400
 
-// The grid is laid out in tenths of a degree, so each gap is known without any rounding. Every
-// other heading fails in the stronger wind.
+// Every other heading fails in the stronger wind.
 test "only a gap of 30° or less is answered, wherever it lies" (start: Tenths, steps: List<Step>) {
   var marks: List<Int> = [start]
   for step in steps {
@@ -110,9 +98,9 @@ test "only a gap of 30° or less is answered, wherever it lies" (start: Tenths, 
   }
 
   weak = marks.chunks(2).map(pair => degrees(pair[0]))
-  index = index_with(marks.map(degrees).sorted(), (heading, weather) => {
-    weather.wind == 10.0 or not weak.has(heading)
-  })
+  headings = marks.map(degrees).sorted()
+  limits = headings.map(heading => if weak.has(heading) { 10 } else { 40 })
+  index = index_with(headings, [("pod", limits)])
 
   for i, from in marks {
     to = marks.get(i + 1) else (start + 3600)
@@ -127,5 +115,3 @@ test "only a gap of 30° or less is answered, wherever it lies" (start: Tenths, 
     }
   }
 }
-
-fn degrees(tenths: Int) -> F64 { F64(tenths % 3600) / 10.0 }

@@ -2,7 +2,8 @@
 
 import holdfast { Index, Weather }
 import system { FakeStdout }
-import ./ships { damaged_ship, wind_of }
+import ./asking { wind_of }
+import ./ships { damaged_ship }
 
 fn show_worst_case(display: Index, now: Weather) {
   names: List<Text> = ["port", "starboard"]

@@ -2,7 +2,8 @@ import codec
 import crc
 import holdfast { Index, Table, Weather }
 import /src/helpers { cells_of, grid_of, rough_table, spaced }
-import ./ships { all_three, damaged_ship, wind_of }
+import ./asking { wind_of }
+import ./ships { all_three, damaged_ship }
 
 fn sample(seed: u32) -> Index {
   grid = grid_of(headings: 7, winds: 9, currents: 3, waves: 2)

@@ -1,8 +1,15 @@
-// Indexes with several failure cases, for the tests of the questions about a list.
+// The indexes that the tests ask about.
 
-import holdfast { Advice, Grid, Index, Margin, Table, Turn, Weather, WorstChoice, WorstMargin }
+import holdfast { Grid, Index, Table, Weather }
 import random
 import /src/helpers { rough_table, spaced }
+
+// The table may have no stray pass.
+pub fn index_of(results: Table, name: Str = "pod") -> Index {
+  var index = Index.new(results.grid)
+  index.add(name, results, stray => fail stray)
+  index
+}
 
 // Each case is given as the strongest wind that passes at each heading. The winds are 10, 20, 30
 // and 40, with no current or waves.
@@ -21,6 +28,15 @@ pub fn index_with(headings: [F64], cases: [(Text, List<Int>)]) -> Index {
 }
 
 pub fn one_case(limits: [Int]) -> Index { index_with(spaced(12, 30.0), [("pod", copy limits)]) }
+
+pub fn all_passing(headings: [F64]) -> Index {
+  index_with(headings, [("pod", List.filled(headings.size, 40))])
+}
+
+// A grid that's laid out in whole tenths of a degree has gaps and turns that are known exactly.
+pub type Tenths = Int where 0 <= it < 3600
+
+pub fn degrees(tenths: Int) -> F64 { F64(tenths.floor_mod(3600)) / 10.0 }
 
 // The headings are 0°, 7.2° and so on, as they're written in decimals. Each has the usual limit,
 // unless it's listed with another.
@@ -42,19 +58,6 @@ pub fn damaged_ship() -> Index {
     ("port", [30, 20, 20, 10, 10, 30, 40, 40, 20, 20, 20, 30]),
     ("starboard", [30, 30, 20, 20, 20, 20, 40, 30, 10, 10, 20, 20]),
   ])
-}
-
-pub fn wind_of(wind: F64) -> Weather { Weather { wind, current: 0.0, wave: 0.0 } }
-
-// The margin that `index_with`'s grid gives for a limit.
-pub fn limited(wind_limit: F64, limiting_cases: [Text], wind: F64 = 15.0) -> WorstMargin {
-  is_top_of_grid = wind_limit == 40.0
-  margin = Margin { extra_wind: wind_limit - wind, wind_limit, is_top_of_grid }
-  WorstMargin { margin, limiting_cases }
-}
-
-pub fn turn(degrees: F64, heading: F64, worst: WorstMargin) -> Advice {
-  :turn(Turn { degrees, to: WorstChoice { heading, worst } })
 }
 
 // Four rough failure cases, whose names aren't in alphabetical order. Headings are multiples of

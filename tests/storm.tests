@@ -2,7 +2,8 @@
 
 import holdfast { Grid, Index, Outlook, Table, Verdict, Weather, WorstVerdict }
 import /src/helpers { spaced }
-import ./ships { index_with, one_case, wind_of }
+import ./asking { wind_of }
+import ./ships { index_with, one_case }
 
 // Asks about one case in all four ways. None of these verdicts has a sector or advice.
 fn expect_verdict(index: Index, heading: F64, weather: Weather, expected: Verdict) {

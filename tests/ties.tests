@@ -1,13 +1,11 @@
 // The choice between two turns, one each way, that are about as long.
 
 import holdfast { Outlook }
-import ./ships { index_with, wind_of }
+import ./asking { wind_of }
+import ./ships { Tenths, degrees, index_with }
 
-type Tenths = Int where 0 <= it < 3600
 type Step = Int where 1 <= it <= 300
 type Steps = Int where 1 <= it <= 5
-
-fn degrees(tenths: Int) -> F64 { F64(tenths.floor_mod(3600)) / 10.0 }
 
 fn is_rising(outlook: Outlook) -> Bool {
   some(:turn(turn)) = outlook.advice else panic("the ship should turn")

@@ -1,20 +1,12 @@
 // The safe sector, and the advice on where to turn.
 
-import holdfast { Advice, BadReading, Index, NoCases, Outlook, Sector, UnknownCase, Weather }
+import holdfast { Advice, BadReading, NoCases, Outlook, Sector, UnknownCase }
 import random
 import /src/helpers { spaced }
-import ./plain_worst
+import ./asking { expect_plain_outlook, limited, outlook, turn, wind_of }
 import ./ships {
-  Bump, all_three, bumpy_ship, damaged_ship, index_with, limited, one_case, random_list,
-  random_ship, random_weather, turn, wind_of,
-}
-
-fn outlook(index: Index, heading: F64, wind: F64 = 15.0) -> Outlook {
-  index.safe_sector(index.failure_cases(), heading, wind_of(wind))
-}
-
-fn all_passing(headings: [F64]) -> Index {
-  index_with(headings, [("intact", List.filled(headings.size, 40))])
+  Bump, all_passing, all_three, bumpy_ship, damaged_ship, index_with, one_case, random_list,
+  random_ship, random_weather,
 }
 
 test "sectors, worked by hand" {
@@ -110,14 +102,6 @@ test "a bad list or a broken reading gets no sector" {
   expect index.safe_sector(["port", "stern"], 90.0, weather) fails UnknownCase { name: "stern" }
   expect index.safe_sector(all_three, F64.nan(), weather) fails BadReading { axis: :heading }
   expect index.safe_sector(all_three, 90.0, wind_of(-1.0)) fails BadReading { axis: :wind }
-}
-
-fn expect_plain_outlook(index: Index, names: [Text], heading: F64, weather: Weather) {
-  expect index.safe_sector(names, heading, weather) == Outlook {
-    verdict: plain_worst.verdict(index, names, heading, weather),
-    sector: plain_worst.sector(index, names, heading, weather),
-    advice: plain_worst.advice(index, names, heading, weather),
-  }
 }
 
 test "the safe sector matches the plain version" (seed: u32) {

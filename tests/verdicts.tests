@@ -5,7 +5,9 @@ import holdfast {
 import math { pi }
 import random
 import /src/helpers { grid_of, rough_table, spaced }
+import ./asking { holds }
 import ./plain
+import ./ships { index_of }
 
 // Head or stern to the weather, this ship holds a load of 30. At any other heading, it holds 20.
 fn small_table(count: Size = 4) -> Table {
@@ -17,28 +19,19 @@ fn small_table(count: Size = 4) -> Table {
   })
 }
 
-fn index_of(results: Table) -> Index {
-  var index = Index.new(results.grid)
-  index.add("intact", results, stray => fail stray)
-  index
-}
-
-fn judged(heading: F64, wind: F64, current: F64, wave: F64) -> Verdict {
-  index_of(small_table(count: 12)).verdict("intact", heading, Weather { wind, current, wave })
-}
-
-fn holds(extra_wind: F64, wind_limit: F64) -> Verdict {
-  :holds(Margin { extra_wind, wind_limit, is_top_of_grid: wind_limit == 30.0 })
-}
-
 test "verdicts, worked by hand" {
-  expect judged(0.0, 12.0, 0.0, 0.0) == holds(18.0, 30.0)
-  expect judged(0.0, 12.0, 0.1, 0.0) == holds(8.0, 20.0)
-  expect judged(359.0, 20.0, 0.0, 0.0) == holds(0.0, 20.0)
-  expect judged(1.0, 20.1, 0.0, 0.0) == :loses_position
-  expect judged(0.0, 12.0, 0.1, 0.1) == :loses_position
-  expect judged(90.0, 0.0, 1.0, 2.0) == :loses_position
-  expect judged(0.0, 30.1, 0.0, 0.0) == :not_simulated
+  (heading, wind, current, wave, expected) = each(
+    (0.0, 12.0, 0.0, 0.0, holds(18.0, 30.0, is_top_of_grid: true)),
+    (0.0, 12.0, 0.1, 0.0, holds(8.0, 20.0)),
+    (359.0, 20.0, 0.0, 0.0, holds(0.0, 20.0)),
+    (1.0, 20.1, 0.0, 0.0, :loses_position),
+    (0.0, 12.0, 0.1, 0.1, :loses_position),
+    (90.0, 0.0, 1.0, 2.0, :loses_position),
+    (0.0, 30.1, 0.0, 0.0, :not_simulated),
+  )
+
+  index = index_of(small_table(count: 12))
+  expect index.verdict("pod", heading, Weather { wind, current, wave }) == expected
 }
 
 const calm = Weather { wind: 0.0, current: 0.0, wave: 0.0 }
@@ -46,19 +39,19 @@ const calm = Weather { wind: 0.0, current: 0.0, wave: 0.0 }
 test "each failure case has its own answers" {
   var index = index_of(small_table())
   index.add("blackout", Table.new(index.grid), stray => fail stray)
-  expect index.failure_cases() == ["intact", "blackout"]
-  expect index.verdict("intact", 0.0, calm) is :holds(_)
+  expect index.failure_cases() == ["pod", "blackout"]
+  expect index.verdict("pod", 0.0, calm) is :holds(_)
   expect index.verdict("blackout", 0.0, calm) == :loses_position
-  expect index.verdict("Intact", 0.0, calm) fails UnknownCase { name: "Intact" }
+  expect index.verdict("Pod", 0.0, calm) fails UnknownCase { name: "Pod" }
 }
 
 test "a broken reading gets no verdict" {
   index = index_of(small_table())
-  expect index.verdict("intact", F64.nan(), Weather { ..calm, wind: 99.0 }) fails BadReading {
+  expect index.verdict("pod", F64.nan(), Weather { ..calm, wind: 99.0 }) fails BadReading {
     axis: :heading,
   }
 
-  expect index.verdict("intact", 0.0, Weather { ..calm, current: -3.0 }) fails BadReading {
+  expect index.verdict("pod", 0.0, Weather { ..calm, current: -3.0 }) fails BadReading {
     axis: :current,
   }
 }
@@ -67,9 +60,9 @@ test "a pass beyond a failure is reported, and isn't approved" {
   var results = small_table(), index = Index.new(results.grid), strays = List<StrayPass>()
   cell = Cell { heading: 1, wind: 3, current: 1, wave: 0 }
   results.set(cell, true)
-  index.add("intact", results, stray => strays.push(stray))
+  index.add("pod", results, stray => strays.push(stray))
   expect strays == [StrayPass { cell, milder_failure: Cell { ..cell, wind: 2 } }]
-  expect index.verdict("intact", 90.0, Weather { wind: 30.0, current: 1.0, wave: 0.0 })
+  expect index.verdict("pod", 90.0, Weather { wind: 30.0, current: 1.0, wave: 0.0 })
     == :loses_position
 }
 
@@ -77,14 +70,14 @@ test "a table that's refused leaves the index as it was" {
   var index = index_of(small_table()), flawed = small_table()
   flawed.set(Cell { heading: 3, wind: 0, current: 0, wave: 0 }, false)
   expect index.add("flawed", flawed, stray => fail stray) fails StrayPass { .. }
-  expect index.add("intact", flawed, _ => {}) fails BadCase.duplicate("intact")
+  expect index.add("pod", flawed, _ => {}) fails BadCase.duplicate("pod")
 
   // This grid has the same sizes, but other values.
   expect index.add("other", Table.new(grid_of(4, 4, 2, 2)), _ => {}) fails BadCase.other_grid(
     "other"
   )
-  expect index.failure_cases() == ["intact"]
-  expect index.verdict("intact", 270.0, calm) is :holds(_)
+  expect index.failure_cases() == ["pod"]
+  expect index.verdict("pod", 270.0, calm) is :holds(_)
 }
 
 test "a table is refused if any one axis differs, by a value or in length" {
@@ -101,15 +94,15 @@ test "a table is refused if any one axis differs, by a value or in length" {
 
   other = Table.new(Grid.new(axes[0], axes[1], axes[2], axes[3]))
   expect index.add("other", other, _ => {}) fails BadCase.other_grid("other")
-  expect index.failure_cases() == ["intact"]
+  expect index.failure_cases() == ["pod"]
 }
 
 // The stern is pi as a 32-bit float, which is 180.000005°.
 test "a half table from 32-bit radians approves nothing on the other side" {
   headings = spaced(7, pi / 6.0).map(radians => F64(F32(radians)).to_degrees())
   index = index_of(Table.filled_by(Grid.new(headings, [10.0], [0.0], [0.0]), (_, _) => true))
-  expect index.verdict("intact", 100.0, calm) is :holds(_)
-  expect index.verdict("intact", 270.0, calm) == :not_simulated
+  expect index.verdict("pod", 100.0, calm) is :holds(_)
+  expect index.verdict("pod", 270.0, calm) == :not_simulated
 }
 
 test "the wind plus its margin still holds, though decimals round" {
@@ -119,11 +112,11 @@ test "the wind plus its margin still holds, though decimals round" {
     index = index_of(Table.from_bits(Grid.new([0.0], [limit, 99.0], [0.0], [0.0]), [0b01]))
     for milder in 0..=tenths {
       wind = F64(milder) / 10.0
-      :holds(margin) = index.verdict("intact", 0.0, Weather { ..calm, wind }) else panic("refused")
-      expect index.verdict("intact", 0.0, Weather { ..calm, wind: wind + margin.extra_wind })
+      :holds(margin) = index.verdict("pod", 0.0, Weather { ..calm, wind }) else panic("refused")
+      expect index.verdict("pod", 0.0, Weather { ..calm, wind: wind + margin.extra_wind })
         is :holds(_)
       expect margin.extra_wind >= (limit - wind).nextafter(0.0)
-      expect index.best_headings("intact", Weather { ..calm, wind })
+      expect index.best_headings("pod", Weather { ..calm, wind })
         == [Choice { heading: 0.0, margin }]
       rounded_up += Int(wind + (limit - wind) > limit)
     }
@@ -212,8 +205,7 @@ fn margin_up_to(wind_limit: F64, weather: Weather) -> Margin {
 }
 
 fn best(wind: F64, current: F64) -> List<F64>? {
-  choices =
-    try index_of(small_table()).best_headings("intact", Weather { wind, current, wave: 0.0 })
+  choices = try index_of(small_table()).best_headings("pod", Weather { wind, current, wave: 0.0 })
   choices.map(choice => choice.heading)
 }
 

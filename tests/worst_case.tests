@@ -1,9 +1,8 @@
 import holdfast { BadReading, Choice, NoCases, UnknownCase, WorstChoice }
 import random
+import ./asking { limited, wind_of }
 import ./plain_worst
-import ./ships {
-  all_three, damaged_ship, index_with, limited, random_list, random_ship, random_weather, wind_of,
-}
+import ./ships { all_three, damaged_ship, index_with, random_list, random_ship, random_weather }
 
 test "worst-case verdicts, worked by hand" {
   index = damaged_ship()

@@ -1,16 +1,9 @@
 // Headings that are below 0°, or are 360° or more.
 
-import holdfast { Advice, Index, Outlook, Sector, Verdict }
+import holdfast { Advice, Index, Outlook, Sector }
 import random
-import ./ships { fiftieths, index_with, limited, wind_of }
-
-fn judged(index: Index, heading: F64) -> Verdict { index.verdict("pod", heading, wind_of(15.0)) }
-
-fn outlook(index: Index, heading: F64) -> Outlook {
-  index.safe_sector(["pod"], heading, wind_of(15.0))
-}
-
-const at_the_top = Verdict.holds(limited(40.0, []).margin)
+import ./asking { at_the_top, judged, limited, outlook, wind_of }
+import ./ships { degrees, fiftieths, index_with }
 
 test "a heading of the grid's holds, however it's written" {
   (index, heading) = (fiftieths(10, [(7.2, 40)]), each(7.2, 367.2, 727.2, -352.8))
@@ -43,8 +36,7 @@ fn expect_same_answers(index: Index, heading: F64, same: F64) {
   expect judged(index, heading) == judged(index, same)
   expect index.worst_verdict(names, heading, weather) == index.worst_verdict(names, same, weather)
   expect outlook(index, heading) == outlook(index, same)
-  expect index.safe_sector_with_enough(names, heading, weather, 10.0)
-    == index.safe_sector_with_enough(names, same, weather, 10.0)
+  expect outlook(index, heading, enough: 10.0) == outlook(index, same, enough: 10.0)
 }
 
 // The headings are in tenths of a degree, with gaps that are narrow and wide.
@@ -56,10 +48,10 @@ test "whole turns never change the answers at one of the grid's headings" (seed:
   }
 
   limits = marks.map(_ => 10 + 10 * rng.below(4))
-  index = index_with(marks.map(tenths => F64(tenths) / 10.0), [("pod", limits)])
+  index = index_with(marks.map(degrees), [("pod", limits)])
   for tenths in marks {
     for turns in [-1, 1, 2, rng.below(2001) - 1000] {
-      expect_same_answers(index, F64(tenths + 3600 * turns) / 10.0, F64(tenths) / 10.0)
+      expect_same_answers(index, F64(tenths + 3600 * turns) / 10.0, degrees(tenths))
     }
   }
 }
@@ -67,7 +59,7 @@ test "whole turns never change the answers at one of the grid's headings" (seed:
 // A hair is 2^-32 degrees, so sums with it are exact. Four are under 10⁻⁹, and five are over.
 type Hairs = Int where -8 <= it <= 8
 
-fn offset(degrees: F64, hairs: Int) -> F64 { degrees + F64(hairs) / F64(1 << 32) }
+fn offset(heading: F64, hairs: Int) -> F64 { heading + F64(hairs) / F64(1 << 32) }
 
 test "just a wrapped heading counts as the nearest run within 10⁻⁹°" (runs: [Hairs; 3]) {
   middle = each(0.0, 97.25)
