@@ -58,15 +58,14 @@ test "just a gap under 30.05° has neighbors, wherever it lies" {
   }
 }
 
-test "a half circle that wasn't simulated has no neighbors" {
+test "a heading in a wide gap has no neighbors, but a run beside one is its own" {
   expect around([0.0, 90.0, 180.0], 270.0) is none
   expect around([0.0, 180.0, 270.0], 90.0) is none
   expect around([0.0, 90.0, 180.0], 180.0) == (2, 2)
   expect around([45.0], 45.0) == (0, 0) and around([45.0], 46.0) is none
 }
 
-// As floats, 0.4 + 360 - 180.4 and 256.4 - 76.4 are each a hair under 180.
-test "a half circle has no neighbors, though its decimals round" {
+test "a wide gap has no neighbors wherever it starts, across north or not" {
   for tenths in 0..1800 {
     (head, stern) = (F64(tenths) / 10.0, F64(tenths + 1800) / 10.0)
     expect around([head, stern], head + 90.0) is none

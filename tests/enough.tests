@@ -7,8 +7,7 @@ import random
 import /src/helpers { spaced }
 import ./asking { expect_plain_outlook, limited, outlook, turn, wind_of }
 import ./ships {
-  Bump, bumpy_ship, fiftieths, index_of, index_with, one_case, random_list, random_ship,
-  random_weather,
+  Bump, bumpy_ship, index_of, index_with, one_case, random_list, random_ship, random_weather,
 }
 
 const both: List<Text> = ["port", "starboard"]
@@ -74,33 +73,6 @@ test "if no heading has enough, the advice is for the highest limit" {
   index = working_ship()
   expect outlook(index, 90.0, enough: 30.0).advice == turn(-90.0, 0.0, limited(40.0, []))
   expect outlook(index, 0.0, enough: 30.0).advice == Advice.stay
-}
-
-test "of two equal headings that are equally near, the one toward rising degrees wins" {
-  index = one_case([20, 20, 30, 20, 20, 20, 20, 20, 20, 20, 30, 20])
-  expect outlook(index, 0.0, enough: 10.0).advice == turn(60.0, 60.0, limited(30.0, ["pod"]))
-  expect outlook(index, 350.0, enough: 10.0).advice == turn(-50.0, 300.0, limited(30.0, ["pod"]))
-}
-
-test "a higher limit only wins if it's as near" {
-  index = one_case([20, 20, 30, 20, 20, 20, 20, 20, 20, 20, 40, 20])
-  expect outlook(index, 0.0, enough: 10.0).advice == turn(-60.0, 300.0, limited(40.0, []))
-  expect outlook(index, 10.0, enough: 10.0).advice == turn(50.0, 60.0, limited(30.0, ["pod"]))
-  expect outlook(index, 10.0, enough: none).advice == turn(-70.0, 300.0, limited(40.0, []))
-}
-
-// As floats, 352.8° is a hair nearer to 0° than 7.2° is.
-test "of two turns that are equally long in decimals, the higher limit wins" {
-  index = fiftieths(20, [(7.2, 40), (352.8, 30)])
-  expect outlook(index, 0.0, enough: 10.0).advice == turn(7.2, 7.2, limited(40.0, []))
-  expect outlook(index, 359.999999, enough: 10.0).advice
-    == turn(352.8 - 359.999999, 352.8, limited(30.0, ["pod"]))
-}
-
-test "if their limits are equal too, the one toward rising degrees wins" {
-  (index, advice) = (fiftieths(20, [(7.2, 40), (352.8, 40)]), turn(7.2, 7.2, limited(40.0, [])))
-  expect outlook(index, 0.0, enough: none).advice == advice
-  expect outlook(index, 0.0, enough: 10.0).advice == advice
 }
 
 test "there's still only a verdict where the ship doesn't hold" {

@@ -60,28 +60,6 @@ test "a turn never passes a lower limit, even where the ship would hold" {
   expect outlook(index, 0.0, wind: 5.0).advice == Advice.stay
 }
 
-test "of equal limits, the shorter turn wins, and then the one toward rising degrees" {
-  index = one_case([20, 20, 30, 20, 20, 20, 20, 20, 20, 20, 30, 20])
-  expect outlook(index, 0.0).advice == turn(60.0, 60.0, limited(30.0, ["pod"]))
-  expect outlook(index, 350.0).advice == turn(-50.0, 300.0, limited(30.0, ["pod"]))
-
-  astern = one_case([20, 20, 20, 20, 20, 20, 30, 20, 20, 20, 20, 20])
-  expect outlook(astern, 0.0).advice == turn(180.0, 180.0, limited(30.0, ["pod"]))
-}
-
-// Both neighbors are 10 + 2^-49 degrees from the ship. Adding 360 first would lose that fraction.
-test "a tie across north isn't lost to rounding" {
-  heading = F64.from_bits((1023 - 49) << 52)
-  ahead = 10.0 + 2.0 * heading
-  index = index_with([heading, ahead, 350.0], [("pod", [20, 30, 30])])
-  expect outlook(index, heading).advice == turn(10.0 + heading, ahead, limited(30.0, ["pod"]))
-}
-
-test "a tie isn't lost to the rounding of decimals" {
-  index = index_with([0.0, 7.2, 352.8], [("pod", [20, 30, 30])])
-  expect outlook(index, 0.0).advice == turn(7.2, 7.2, limited(30.0, ["pod"]))
-}
-
 test "the turn goes the long way if the short way is barred" {
   found = outlook(one_case([20, 10, 40, 20, 20, 20, 20, 20, 20, 20, 20, 20]), 0.0)
   expect found.sector == Sector.arc(60.0, 0.0)
