@@ -1,9 +1,9 @@
 // What's answered between headings, by how far apart they are.
 
 import codec
-import holdfast { Grid, Index, Table, Verdict }
+import holdfast { Grid, Index, Sector, Table, Verdict }
 import /src/helpers { spaced }
-import ./asking { at_the_top, holds, judged, wind_of }
+import ./asking { at_the_top, holds, judged, outlook, wind_of }
 import ./ships { Tenths, all_passing, degrees, index_of, index_with, one_case }
 
 fn one_sided_ship() -> Index {
@@ -56,6 +56,13 @@ test "the limit is 30.05°" {
   expect judged(index, 45.0) == :not_simulated
   expect judged(index, 60.1) == at_the_top
   expect judged(all_passing([0.0, 30.05]), 15.0) == :not_simulated
+}
+
+test "a gap that's written as 30.05° is measured as a float" {
+  (narrow, wide) = (all_passing([10.0, 40.05]), all_passing([0.0, 30.05]))
+  expect judged(narrow, 25.0) == at_the_top
+  expect outlook(narrow, 25.0).sector == Sector.arc(10.0, 40.05)
+  expect outlook(wide, 0.0).sector == Sector.arc(0.0, 0.0)
 }
 
 test "the limit is the same across north" {

@@ -11,10 +11,12 @@ pub fn index_of(results: Table, name: Str = "pod") -> Index {
   index
 }
 
-// Each case is given as the strongest wind that passes at each heading. The winds are 10, 20, 30
-// and 40, with no current or waves.
+pub const four_winds: List<F64> = [10.0, 20.0, 30.0, 40.0]
+
+// Each case is given as the strongest wind that passes at each heading. The grid has the four
+// winds, and no current or waves.
 pub fn index_with(headings: [F64], cases: [(Text, List<Int>)]) -> Index {
-  grid = Grid.new(headings, [10.0, 20.0, 30.0, 40.0], [0.0], [0.0])
+  grid = Grid.new(headings, four_winds, [0.0], [0.0])
   var index = Index.new(grid)
   for (name, limits) in cases {
     results = Table.filled_by(grid, (heading, weather) => {

@@ -53,6 +53,13 @@ test "if their limits are equal too, the one toward rising degrees wins" {
   expect outlook(index, 0.0, enough: 10.0).advice == advice
 }
 
+test "two turns the same way don't tie, however close they are" {
+  beyond = 10.0000000005
+  index = index_with([0.0, 10.0, beyond], [("pod", [20, 30, 40])])
+  expect outlook(index, 0.0, enough: 10.0).advice == turn(10.0, 10.0, limited(30.0, ["pod"]))
+  expect outlook(index, 0.0).advice == turn(beyond, beyond, limited(40.0, []))
+}
+
 type Step = Int where 1 <= it <= 300
 type Steps = Int where 1 <= it <= 5
 

@@ -3,7 +3,7 @@
 import holdfast { Advice, BadReading, NoCases, Outlook, Sector, UnknownCase }
 import random
 import /src/helpers { spaced }
-import ./asking { expect_plain_outlook, limited, outlook, turn, wind_of }
+import ./asking { at_the_top, expect_plain_outlook, holds, judged, limited, outlook, turn, wind_of }
 import ./ships {
   Bump, all_passing, all_three, bumpy_ship, damaged_ship, index_with, one_case, random_list,
   random_ship, random_weather,
@@ -58,6 +58,15 @@ test "a turn never passes a lower limit, even where the ship would hold" {
     == turn(-60.0, 0.0, limited(30.0, ["port", "starboard"], wind: 5.0))
   expect outlook(index, 90.0, wind: 5.0).advice == turn(90.0, 180.0, limited(40.0, [], wind: 5.0))
   expect outlook(index, 0.0, wind: 5.0).advice == Advice.stay
+}
+
+test "the advised heading can be the very edge of the sector" {
+  index = one_case([20, 30, 30, 20, 40, 10, 10, 10, 10, 10, 10, 10])
+  expect outlook(index, 0.0).sector == Sector.arc(0.0, 120.0)
+  expect outlook(index, 0.0).advice == turn(120.0, 120.0, limited(40.0, []))
+  expect judged(index, 120.0) == at_the_top
+  expect judged(index, 119.9) == holds(5.0, 20.0)
+  expect judged(index, 120.1) == :loses_position
 }
 
 test "the turn goes the long way if the short way is barred" {

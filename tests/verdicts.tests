@@ -5,9 +5,9 @@ import holdfast {
 import math { pi }
 import random
 import /src/helpers { grid_of, rough_table, spaced }
-import ./asking { holds }
+import ./asking { holds, judged }
 import ./plain
-import ./ships { index_of }
+import ./ships { four_winds, index_of }
 
 // Head or stern to the weather, this ship holds a load of 30. At any other heading, it holds 20.
 fn small_table(count: Size = 4) -> Table {
@@ -32,6 +32,25 @@ test "verdicts, worked by hand" {
 
   index = index_of(small_table(count: 12))
   expect index.verdict("pod", heading, Weather { wind, current, wave }) == expected
+}
+
+test "bits are read from the lowest, by wind and then by heading" {
+  index = index_of(Table.from_bits(Grid.new([0.0, 30.0], four_winds, [0.0], [0.0]), [0b0000_0111]))
+  expect judged(index, 0.0) == holds(15.0, 30.0)
+  expect judged(index, 30.0) == :loses_position
+}
+
+test "in the bits, the current varies faster than the waves" {
+  grid = Grid.new([0.0], [10.0, 20.0], [0.0, 1.0], [0.0, 1.0])
+  index = index_of(Table.from_bits(grid, [0b0001_1111]))
+  (current, wave, expected) = each(
+    (0.0, 0.0, holds(15.0, 20.0, is_top_of_grid: true)),
+    (1.0, 0.0, holds(15.0, 20.0, is_top_of_grid: true)),
+    (0.0, 1.0, holds(5.0, 10.0)),
+    (1.0, 1.0, :loses_position),
+  )
+
+  expect index.verdict("pod", 0.0, Weather { wind: 5.0, current, wave }) == expected
 }
 
 const calm = Weather { wind: 0.0, current: 0.0, wave: 0.0 }
