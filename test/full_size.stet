@@ -8,27 +8,40 @@ import /demo/vessel { Thrust }
 
 const case_count = 32
 
+// Every listed case holds in this weather at every heading, so no call stops at the verdict.
+const mild = Weather { wind: 5.0, current: 0.5, wave: 2.0 }
+
+// The first figure is met at every heading, the second at some and the third at none.
+const figures = [0.0, 20.0, 50.0]
+
 fn main() {
   grid = Grid.new(axis(360, 1.0), axis(101, 0.5), axis(51, 0.05), axis(41, 0.25))
   names = List.filled_by(case_count, i => "case {i}")
   built = build(grid, names)
 
-  start = Clock.monotonic()
-  saved = built.to_bytes()
-  saved_at = Clock.monotonic()
-  index = Index.from_bytes(saved)
-  Console.print("to_bytes: {saved_at - start}, from_bytes: {Clock.monotonic() - saved_at}")
+  (saved, saving) = timed(() => built.to_bytes())
+  (index, loading) = timed(() => Index.from_bytes(saved))
+  Console.print("to_bytes: {saving}, from_bytes: {loading}")
   raw_size = grid.cell_count() * case_count / 8
   Console.print("{raw_size.with_commas()} bytes became {saved.size.with_commas()}")
   if saved.size * 50 > raw_size { panic("the index has grown") }
 
   for i, name in names { check_limits(index, name, thrust_in(i)) }
   check_worst_limits(index, names)
-  time_questions(index, names)
-  time_list_questions(index, names)
-  time_enough(index, names)
+  check_enough(index, names)
   check_storm(index, names)
   check_worst_table(grid)
+
+  time_questions(index, names)
+  time_list_questions(index, names)
+  time_advice(index, names)
+}
+
+// Returns the work's result, and how long it took.
+fn timed<T: Owned, E>(work: fn() -> T fails E) -> (T, Duration) fails E {
+  start = Clock.monotonic()
+  done = work()
+  (done, Clock.monotonic() - start)
 }
 
 fn axis(count: Size, step: F64) -> List<F64> { List.filled_by(count, i => F64(i) * step) }
@@ -46,9 +59,8 @@ fn build(grid: Grid, names: [Text]) -> Index {
   var index = Index.new(grid), spent = 0s
   for i, name in names {
     results = simulate_all(grid, thrust_in(i))
-    start = Clock.monotonic()
-    index.add(name, results, stray => fail stray)
-    spent += Clock.monotonic() - start
+    (_, adding) = timed(() => index.add(name, results, stray => fail stray))
+    spent += adding
   }
 
   Console.print("add: {spent} for {(grid.cell_count() * names.size).with_commas()} results")
@@ -106,91 +118,16 @@ fn check_worst_limits(index: Index, names: [Text]) {
   }
 }
 
-fn random_weather(edit rng: random.Rng) -> Weather {
-  Weather { wind: 30.0 * rng.float(), current: 2.5 * rng.float(), wave: 10.0 * rng.float() }
-}
-
-fn time_questions(index: Index, names: [Text]) {
-  var rng = random.new(1), approved = 0, listed = 0
-  questions = List.filled_by(1_000_000, _ => {
-    weather = random_weather(edit rng)
-    (rng.below(names.size), 360.0 * rng.float(), weather)
-  })
-
-  var start = Clock.monotonic()
-  for (i, heading, weather) in questions {
-    approved += Int(index.verdict(names[i], heading, weather) is :holds(_))
-  }
-
-  Console.print("verdict: {Clock.monotonic() - start} for a million, of which {approved} hold")
-
-  start = Clock.monotonic()
-  for (i, _, weather) in questions[..100_000] {
-    listed += (index.best_headings(names[i], weather) else panic("off the grid")).size
-  }
-
-  Console.print("best_headings: {Clock.monotonic() - start} for 100,000, which list {listed}")
-}
-
-// Lists every case, and times ranking each of them for comparison.
-fn time_list_questions(index: Index, names: [Text]) {
-  var rng = random.new(2), approved = 0, listed = 0, ranked = 0, turns = 0
-  questions = List.filled_by(5_000, _ => (360.0 * rng.float(), random_weather(edit rng)))
-
-  var start = Clock.monotonic()
-  for (heading, weather) in questions {
-    approved += Int(index.worst_verdict(names, heading, weather) is :holds(_))
-  }
-
-  Console.print("worst_verdict: {Clock.monotonic() - start} for 5,000, of which {approved} hold")
-
-  start = Clock.monotonic()
-  for (_, weather) in questions {
-    listed += (index.worst_best_headings(names, weather) else panic("off the grid")).size
-  }
-
-  Console.print("worst_best_headings: {Clock.monotonic() - start} for 5,000, which list {listed}")
-
-  start = Clock.monotonic()
-  for (_, weather) in questions {
-    for name in names {
-      ranked += (index.best_headings(name, weather) else panic("off the grid")).size
-    }
-  }
-
-  Console.print(
-    "best_headings for each: {Clock.monotonic() - start} for 5,000, which list {ranked}"
-  )
-
-  // The ship holds in this weather, so no call stops at the verdict.
-  start = Clock.monotonic()
-  for (heading, _) in questions {
-    outlook = index.safe_sector(names, heading, Weather { wind: 5.0, current: 0.5, wave: 2.0 })
-    turns += Int((outlook.advice else panic("the ship should hold")) is :turn(_))
-  }
-
-  Console.print(
-    "safe_sector: {Clock.monotonic() - start} for 5,000, of which {turns} advise a turn"
-  )
-}
-
-// The first figure is met at every heading, the second at some and the third at none.
-fn time_enough(index: Index, names: [Text]) {
-  weather = Weather { wind: 5.0, current: 0.5, wave: 2.0 }
-  for enough in [0.0, 20.0, 50.0] {
+fn check_enough(index: Index, names: [Text]) {
+  for enough in figures {
     var rng = random.new(3), turns = 0, gains = 0
-    start = Clock.monotonic()
     for _ in 0..5_000 {
-      outlook = index.safe_sector_with_enough(names, 360.0 * rng.float(), weather, enough)
+      outlook = index.safe_sector_with_enough(names, 360.0 * rng.float(), mild, enough)
       if (outlook.advice else panic("the ship should hold")) is :turn(turn) {
         turns += 1
         gains += Int(turn.to.worst.margin.extra_wind >= enough - 1e-9)
       }
     }
-
-    Console.print(
-      "{enough} as enough: {Clock.monotonic() - start} for 5,000, of which {turns} advise a turn"
-    )
 
     if gains != (if enough == 20.0 { turns } else { 0 }) { panic("a turn has the wrong margin") }
     if (turns == 0) != (enough == 0.0) { panic("the wrong ships were told to turn") }
@@ -200,8 +137,7 @@ fn time_enough(index: Index, names: [Text]) {
 // In a wind beyond the grid, just the cases that fail in its strongest one lose position. Each
 // heading is written a turn and a hair away from the grid's.
 fn check_storm(index: Index, names: [Text]) {
-  (grid, start) = (index.grid, Clock.monotonic())
-  var alarms = 0
+  grid = index.grid
   for heading in grid.headings {
     for current in grid.currents {
       (written, weather) = (heading - 360.0 - 1e-10, Weather { wind: 1e300, current, wave: 2.0 })
@@ -221,15 +157,12 @@ fn check_storm(index: Index, names: [Text]) {
         :loses_position(losing)
       }
 
-      alarms += Int(verdict is :loses_position(_))
       if index.worst_verdict(names, written, weather) != verdict
           or index.safe_sector(names, written, weather) != Outlook { verdict } {
         panic("the worst case is wrong at {heading}°")
       }
     }
   }
-
-  Console.print("beyond the grid: {Clock.monotonic() - start} to check, with {alarms} alarms")
 }
 
 // Only a flat calm fails, so every other cell is a stray pass.
@@ -240,8 +173,74 @@ fn check_worst_table(grid: Grid) {
   }
 
   var index = Index.new(grid), strays = 0
-  start = Clock.monotonic()
-  index.add("worst", results, _ => { strays += 1 })
-  Console.print("add: {Clock.monotonic() - start} with {strays.with_commas()} stray passes")
+  (_, spent) = timed(() => index.add("worst", results, _ => { strays += 1 }))
+  Console.print("add: {spent} with {strays.with_commas()} stray passes")
   if strays != grid.cell_count() - grid.headings.size { panic("a stray pass wasn't reported") }
+}
+
+data Question { failure_case: Size, heading: F64, weather: Weather }
+
+fn random_questions(count: Size) -> List<Question> {
+  var rng = random.new(1)
+  List.filled_by(count, _ => Question {
+    failure_case: rng.below(case_count),
+    heading: 360.0 * rng.float(),
+    weather: Weather {
+      wind: 30.0 * rng.float(),
+      current: 2.5 * rng.float(),
+      wave: 10.0 * rng.float(),
+    },
+  })
+}
+
+// Prints how long the questions take. `ask` counts something in each answer, so that none is
+// skipped.
+fn time_each<E>(call: Str, counted: Str, questions: [Question], ask: fn(Question) -> Int fails E)
+    fails E {
+  (total, spent) = timed(() => questions.sum(ask))
+  Console.print("{call}: {spent} for {questions.size.with_commas()}, with {total} {counted}")
+}
+
+fn time_questions(index: Index, names: [Text]) {
+  questions = random_questions(1_000_000)
+  time_each("verdict", "holding", questions, asked => {
+    Int(index.verdict(names[asked.failure_case], asked.heading, asked.weather) is :holds(_))
+  })
+
+  time_each("best_headings", "listed", questions[..100_000], asked => {
+    (index.best_headings(names[asked.failure_case], asked.weather) else panic("off the grid")).size
+  })
+}
+
+// Lists every case, and times ranking each of them for comparison.
+fn time_list_questions(index: Index, names: [Text]) {
+  questions = random_questions(5_000)
+  time_each("worst_verdict", "holding", questions, asked => {
+    Int(index.worst_verdict(names, asked.heading, asked.weather) is :holds(_))
+  })
+
+  time_each("worst_best_headings", "listed", questions, asked => {
+    (index.worst_best_headings(names, asked.weather) else panic("off the grid")).size
+  })
+
+  time_each("best_headings for each", "listed", questions, asked => {
+    names.sum(name => (index.best_headings(name, asked.weather) else panic("off the grid")).size)
+  })
+}
+
+fn time_advice(index: Index, names: [Text]) {
+  questions = random_questions(5_000)
+  time_each("safe_sector", "turns", questions, asked => {
+    Int(advises_turn(index.safe_sector(names, asked.heading, mild)))
+  })
+
+  for enough in figures {
+    time_each("{enough} as enough", "turns", questions, asked => {
+      Int(advises_turn(index.safe_sector_with_enough(names, asked.heading, mild, enough)))
+    })
+  }
+}
+
+fn advises_turn(outlook: Outlook) -> Bool {
+  (outlook.advice else panic("the ship should hold")) is :turn(_)
 }
