@@ -7,8 +7,10 @@ part src/worst_case, src/terms, src/worst_terms, src/proofs/holdfast, src/proofs
 
 import ./src/boundary
 import ./src/chain { Chain }
+import ./src/circle
 import ./src/format
 import ./src/grid as grids
+import ./src/rounding { Levels }
 import ./src/rules { allows }
 import ./src/steps { Shape }
 import ./src/tables
@@ -181,9 +183,10 @@ pub fn Index.verdict(self, failure_case: Str, heading: F64, weather: Weather) ->
     fails UnknownCase | BadReading {
   claim never panics except [spare_wind]
   claim terminates
-  claim succeeds == (@has_case(failure_case) and heading.is_finite() and grids.is_readable(weather))
+  claim succeeds
+    == (@has_case(failure_case) and heading.is_finite() and rounding.is_readable(weather))
   claim if succeeds {
-    if grids.headings_around(@grid, heading) is none {
+    if circle.headings_around(@grid, heading) is none {
       result is :not_simulated
     } else if @grid.is_exceeded_by(weather) {
       result is not :holds(_)
@@ -196,7 +199,7 @@ pub fn Index.verdict(self, failure_case: Str, heading: F64, weather: Weather) ->
   claim every results: Table {
     if succeeds
         and @stores(failure_case, results)
-        and grids.headings_around(@grid, heading) is some((from, to)) {
+        and circle.headings_around(@grid, heading) is some((from, to)) {
       if result is :holds(shown) {
         holds_with(results, from, to, weather, shown)
       } else {
@@ -209,7 +212,7 @@ pub fn Index.verdict(self, failure_case: Str, heading: F64, weather: Weather) ->
   claim every results: Table {
     if succeeds
         and @stores(failure_case, results)
-        and grids.headings_around(@grid, heading) is some((from, to)) {
+        and circle.headings_around(@grid, heading) is some((from, to)) {
       (result is :loses_position)
         == not both_allow(results, from, to, @grid.capped(weather), @grid.capped(weather).wind)
     }
@@ -217,8 +220,8 @@ pub fn Index.verdict(self, failure_case: Str, heading: F64, weather: Weather) ->
 
   // This is the same answer in stored heights, which is how the worst case is claimed.
   claim if succeeds
-      and grids.round_weather(@grid, weather) is some(levels)
-      and grids.headings_around(@grid, heading) is some((from, to)) {
+      and rounding.round_weather(@grid, weather) is some(levels)
+      and circle.headings_around(@grid, heading) is some((from, to)) {
     if result is :holds(shown) {
       levels.wind < @height_between(failure_case, from, to, levels)
         and is_margin(
@@ -233,17 +236,17 @@ pub fn Index.verdict(self, failure_case: Str, heading: F64, weather: Weather) ->
   }
 
   claim if succeeds
-      and grids.round_weather(@grid, weather) is none
-      and grids.headings_around(@grid, heading) is some((from, to)) {
-    edge = grids.round_capped(@grid, weather)
+      and rounding.round_weather(@grid, weather) is none
+      and circle.headings_around(@grid, heading) is some((from, to)) {
+    edge = rounding.round_capped(@grid, weather)
     (result is :loses_position) == (@height_between(failure_case, from, to, edge) <= edge.wind)
   }
 
   chains = @cases.get(failure_case) else fail UnknownCase { name: failure_case }
-  around = grids.headings_around(@grid, heading)
-  rounded = grids.round_weather(@grid, weather)
+  around = circle.headings_around(@grid, heading)
+  rounded = rounding.round_weather(@grid, weather)
   (before, after) = around else return :not_simulated
-  levels = rounded else grids.round_capped(@grid, weather)
+  levels = rounded else rounding.round_capped(@grid, weather)
 
   height = chains[levels.wave].lower_height(before, after, levels.current)
   proof grids.axis_rises(@grid.winds)
@@ -265,7 +268,7 @@ pub fn Index.best_headings(self, failure_case: Str, weather: Weather) -> List<Ch
     fails UnknownCase | BadReading {
   claim never panics except [spare_wind]
   claim terminates
-  claim succeeds == (@has_case(failure_case) and grids.is_readable(weather))
+  claim succeeds == (@has_case(failure_case) and rounding.is_readable(weather))
   claim if succeeds { (result is none) == @grid.is_exceeded_by(weather) }
   claim if succeeds and result is some(choices) { is_best_first(choices) }
   claim every results: Table {
@@ -275,7 +278,7 @@ pub fn Index.best_headings(self, failure_case: Str, weather: Weather) -> List<Ch
   }
 
   chains = @cases.get(failure_case) else fail UnknownCase { name: failure_case }
-  levels = try grids.round_weather(@grid, weather)
+  levels = try rounding.round_weather(@grid, weather)
 
   ranked = ranked_heights(chains[levels.wave], levels)
   choices = ranked.map(((heading, height)) => {
@@ -297,7 +300,7 @@ pub fn Index.best_headings(self, failure_case: Str, weather: Weather) -> List<Ch
 }
 
 // Returns each heading whose staircase is above the wind's level, with its height, highest first.
-inline fn ranked_heights(stored: Chain, levels: grids.Levels) -> List<(Size, Size)> {
+inline fn ranked_heights(stored: Chain, levels: Levels) -> List<(Size, Size)> {
   proved require stored.headings > 0 and levels.current < stored.shape.currents
   claim never panics
   claim every item in result { item.1 <= stored.shape.winds }

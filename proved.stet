@@ -3,6 +3,7 @@
 
 import ./holdfast { Cell, Choice, Index, Outlook, Table, Verdict, Weather }
 import ./src/boundary
+import ./src/circle
 import ./src/grid as grids
 import ./src/rules
 import ./src/turning
@@ -44,7 +45,7 @@ pub fn no_failure_is_approved(
   claim if succeeds and result is :holds(margin) and 0.0 <= heading < 360.0 {
     every from in 0..results.grid.headings.size {
       every to in 0..results.grid.headings.size {
-        if grids.is_between(results.grid.headings, from, to, heading) {
+        if circle.is_between(results.grid.headings, from, to, heading) {
           every wind in [weather.wind, weather.wind + margin.extra_wind] {
             nothing_failed(results, from, Weather { ..weather, wind })
               and nothing_failed(results, to, Weather { ..weather, wind })
@@ -457,8 +458,8 @@ proof fn neighbors_are_unique(a: [F64], b: [F64], heading: F64) {
     every to in 0..a.size {
       every other_from in 0..a.size {
         every other_to in 0..a.size {
-          if grids.is_between(a, from, to, heading)
-              and grids.is_between(b, other_from, other_to, heading) {
+          if circle.is_between(a, from, to, heading)
+              and circle.is_between(b, other_from, other_to, heading) {
             from == other_from and to == other_to
           }
         }

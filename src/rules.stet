@@ -2,7 +2,8 @@
 // which know nothing of rounding, staircases or coding.
 
 import ./boundary { counts_as_pass, is_height }
-import ./grid as grids { Weather }
+import ./grid { Weather }
+import ./rounding { Levels }
 import ./tables { Table }
 
 // Whether, at one of the grid's headings, the ship passed in some simulated weather that's at least
@@ -27,11 +28,11 @@ pub proof fn height_decides(
   results: Table,
   heading: Int,
   weather: Weather,
-  levels: grids.Levels,
+  levels: Levels,
   height: Int,
 ) {
-  require grids.is_rounded_up(results.grid.currents, weather.current, levels.current)
-  require grids.is_rounded_up(results.grid.waves, weather.wave, levels.wave)
+  require rounding.is_rounded_up(results.grid.currents, weather.current, levels.current)
+  require rounding.is_rounded_up(results.grid.waves, weather.wave, levels.wave)
   require is_height(results, heading, levels.current, levels.wave, height)
   claim every wind: F64 {
     allows(results, heading, wind, weather.current, weather.wave)

@@ -2,7 +2,8 @@
 
 part proofs/turning
 
-import ./grid as grids { Grid, span }
+import ./circle { span }
+import ./grid as grids { Grid }
 
 // An arc runs from its first heading through rising degrees to its second, across north if need be.
 // Both are on the grid, and they may be the same.
@@ -14,8 +15,8 @@ type Way = rising | falling
 pub spec fn is_clear(headings: [F64], heights: [Size], heading: F64, least: Int) -> Bool {
   heights.size == headings.size and every from in 0..headings.size {
     every to in 0..headings.size {
-      if grids.is_between(headings, from, to, heading) {
-        not grids.is_in_wide_gap(headings, from, to, heading)
+      if circle.is_between(headings, from, to, heading) {
+        not circle.is_in_wide_gap(headings, from, to, heading)
           and heights[from] >= least
           and heights[to] >= least
       }
@@ -31,7 +32,7 @@ pub spec fn is_open(headings: [F64], heights: [Size], first: Int, last: Int, lea
     and 0 <= last < heights.size
     and every at, height in heights {
       if is_in_run(first, last, at) {
-        height >= least and (at == last or not grids.is_wide_after(headings, at))
+        height >= least and (at == last or not circle.is_wide_after(headings, at))
       }
     }
 }
@@ -42,7 +43,7 @@ spec fn is_in_run(first: Int, last: Int, at: Int) -> Bool {
 
 pub spec fn is_inside(sector: Sector, heading: F64) -> Bool {
   match sector {
-    :arc(from, to) => grids.is_on_arc(from, to, heading)
+    :arc(from, to) => circle.is_on_arc(from, to, heading)
     :whole_circle => 0.0 <= heading < 360.0
   }
 }
@@ -50,16 +51,16 @@ pub spec fn is_inside(sector: Sector, heading: F64) -> Bool {
 // Whether a heading is past an end of the sector, and short of the next of the grid's.
 pub spec fn is_beside(sector: Sector, headings: [F64], heading: F64) -> Bool {
   sector is :arc(from, to)
-    and (grids.is_just_before(headings, from, heading)
-      or grids.is_just_after(headings, to, heading))
+    and (circle.is_just_before(headings, from, heading)
+      or circle.is_just_after(headings, to, heading))
 }
 
 // Whether a turn takes the ship through another heading. Its own and the last one both count.
 pub spec fn is_swept(heading: F64, degrees: F64, target: F64, other: F64) -> Bool {
   if degrees > 0.0 {
-    grids.is_on_arc(heading, target, other)
+    circle.is_on_arc(heading, target, other)
   } else {
-    grids.is_on_arc(target, heading, other)
+    circle.is_on_arc(target, heading, other)
   }
 }
 
@@ -126,8 +127,8 @@ pub fn sector(grid: Grid, heights: [Size], before: Size, after: Size, least: Siz
   claim if result is :arc(from, to) { grid.headings.has(from) and grid.headings.has(to) }
   claim every heading: F64 {
     if 0.0 <= heading < 360.0
-        and grids.is_between(grid.headings, before, after, heading)
-        and not grids.is_in_wide_gap(grid.headings, before, after, heading) {
+        and circle.is_between(grid.headings, before, after, heading)
+        and not circle.is_in_wide_gap(grid.headings, before, after, heading) {
       is_inside(result, heading)
     }
   }
@@ -228,7 +229,7 @@ pub fn nearest_turn(
 
 // Whether a turn is shorter than one the other way, by more than rounding. As floats, 352.8° is a
 // hair nearer to 0° than 7.2° is.
-fn is_shorter(length: F64, other: F64) -> Bool { other - length >= grids.angle_tolerance }
+fn is_shorter(length: F64, other: F64) -> Bool { other - length >= circle.angle_tolerance }
 
 // Returns the turn to the first goal that can be reached one way.
 fn turn_to_goal(
@@ -281,7 +282,7 @@ fn last_reached(grid: Grid, heights: [Size], start: Size, way: Way, least: Size)
       and not can_step(grid.headings, heights, end, way, least)
   } else {
     every at, height in heights {
-      height >= least and not grids.is_wide_after(grid.headings, at)
+      height >= least and not circle.is_wide_after(grid.headings, at)
     }
   }
 
@@ -375,6 +376,6 @@ fn step(grid: Grid, heights: [Size], at: Size, way: Way, least: Size) -> Size? {
     :falling => if at == 0 { last } else { at - 1 }
   }
 
-  is_simulated = grids.is_narrow_gap(grid, if way == :rising { at } else { next })
+  is_simulated = circle.is_narrow_gap(grid, if way == :rising { at } else { next })
   if is_simulated and heights[next] >= least { next } else { none }
 }

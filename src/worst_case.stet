@@ -47,9 +47,10 @@ pub fn Index.worst_verdict(
 ) -> WorstVerdict fails NoCases | UnknownCase | BadReading {
   claim never panics except [spare_wind]
   claim terminates
-  claim succeeds == (@is_list(failure_cases) and heading.is_finite() and grids.is_readable(weather))
+  claim succeeds
+    == (@is_list(failure_cases) and heading.is_finite() and rounding.is_readable(weather))
   claim if succeeds {
-    match (grids.headings_around(@grid, heading), grids.round_weather(@grid, weather)) {
+    match (circle.headings_around(@grid, heading), rounding.round_weather(@grid, weather)) {
       (some((from, to)), some(levels)) =>
         @is_worst_verdict(result, failure_cases, from, to, levels, weather.wind)
       (some((from, to)), none) => @is_beyond_grid_verdict(result, failure_cases, from, to, weather)
@@ -58,8 +59,8 @@ pub fn Index.worst_verdict(
   }
 
   listed = @positions_of(failure_cases)
-  around = grids.headings_around(@grid, heading)
-  rounded = grids.round_weather(@grid, weather)
+  around = circle.headings_around(@grid, heading)
+  rounded = rounding.round_weather(@grid, weather)
   (before, after) = around else return :not_simulated
   levels = rounded else return @worst_beyond_grid(listed, before, after, weather)
   @worst_between(listed, before, after, levels, weather.wind)
@@ -74,17 +75,17 @@ pub fn Index.worst_best_headings(
 ) -> List<WorstChoice>? fails NoCases | UnknownCase | BadReading {
   claim never panics except [spare_wind]
   claim terminates
-  claim succeeds == (@is_list(failure_cases) and grids.is_readable(weather))
+  claim succeeds == (@is_list(failure_cases) and rounding.is_readable(weather))
   claim if succeeds { (result is none) == @grid.is_exceeded_by(weather) }
   claim if succeeds and result is some(choices) { is_most_margin_first(choices) }
   claim if succeeds
       and result is some(choices)
-      and grids.round_weather(@grid, weather) is some(levels) {
+      and rounding.round_weather(@grid, weather) is some(levels) {
     @are_worst_choices(choices, failure_cases, levels, weather.wind)
   }
 
   listed = @positions_of(failure_cases)
-  levels = try grids.round_weather(@grid, weather)
+  levels = try rounding.round_weather(@grid, weather)
 
   rows = @height_rows(listed, levels)
   lowest = lowest_in_each_column(rows)
@@ -108,11 +109,12 @@ pub fn Index.safe_sector(self, failure_cases: [Text], heading: F64, weather: Wea
     fails NoCases | UnknownCase | BadReading {
   claim never panics except [spare_wind]
   claim terminates
-  claim succeeds == (@is_list(failure_cases) and heading.is_finite() and grids.is_readable(weather))
+  claim succeeds
+    == (@is_list(failure_cases) and heading.is_finite() and rounding.is_readable(weather))
   claim if succeeds {
-    match (grids.headings_around(@grid, heading), grids.round_weather(@grid, weather)) {
+    match (circle.headings_around(@grid, heading), rounding.round_weather(@grid, weather)) {
       (some((from, to)), some(levels)) =>
-        @is_outlook(result, failure_cases, grids.wrapped(heading), from, to, levels, weather.wind)
+        @is_outlook(result, failure_cases, circle.wrapped(heading), from, to, levels, weather.wind)
       (some((from, to)), none) => result is Outlook { verdict, sector: none, advice: none }
         and @is_beyond_grid_verdict(verdict, failure_cases, from, to, weather)
       (none, _) => result is Outlook { verdict: :not_simulated, sector: none, advice: none }
@@ -140,13 +142,13 @@ pub fn Index.safe_sector_with_enough(
   claim succeeds
     == (@is_list(failure_cases)
       and heading.is_finite()
-      and grids.is_readable(weather)
+      and rounding.is_readable(weather)
       and enough.is_finite()
       and enough >= 0.0)
   claim if succeeds {
-    match (grids.headings_around(@grid, heading), grids.round_weather(@grid, weather)) {
+    match (circle.headings_around(@grid, heading), rounding.round_weather(@grid, weather)) {
       (some((from, to)), some(levels)) =>
-        @is_outlook(result, failure_cases, grids.wrapped(heading), from, to, levels, weather.wind)
+        @is_outlook(result, failure_cases, circle.wrapped(heading), from, to, levels, weather.wind)
       (some((from, to)), none) => result is Outlook { verdict, sector: none, advice: none }
         and @is_beyond_grid_verdict(verdict, failure_cases, from, to, weather)
       (none, _) => result is Outlook { verdict: :not_simulated, sector: none, advice: none }
@@ -168,11 +170,12 @@ fn Index.outlook(
 ) -> Outlook fails NoCases | UnknownCase | BadReading {
   claim never panics except [spare_wind]
   claim terminates
-  claim succeeds == (@is_list(failure_cases) and heading.is_finite() and grids.is_readable(weather))
+  claim succeeds
+    == (@is_list(failure_cases) and heading.is_finite() and rounding.is_readable(weather))
   claim if succeeds {
-    match (grids.headings_around(@grid, heading), grids.round_weather(@grid, weather)) {
+    match (circle.headings_around(@grid, heading), rounding.round_weather(@grid, weather)) {
       (some((from, to)), some(levels)) =>
-        @is_outlook(result, failure_cases, grids.wrapped(heading), from, to, levels, weather.wind)
+        @is_outlook(result, failure_cases, circle.wrapped(heading), from, to, levels, weather.wind)
       (some((from, to)), none) => result is Outlook { verdict, sector: none, advice: none }
         and @is_beyond_grid_verdict(verdict, failure_cases, from, to, weather)
       (none, _) => result is Outlook { verdict: :not_simulated, sector: none, advice: none }
@@ -184,8 +187,8 @@ fn Index.outlook(
   }
 
   listed = @positions_of(failure_cases)
-  around = grids.headings_around(@grid, heading)
-  rounded = grids.round_weather(@grid, weather)
+  around = circle.headings_around(@grid, heading)
+  rounded = rounding.round_weather(@grid, weather)
   (before, after) = around else return Outlook { verdict: :not_simulated }
   levels = rounded
     else return Outlook { verdict: @worst_beyond_grid(listed, before, after, weather) }
@@ -203,7 +206,7 @@ fn Index.outlook(
   }
 
   // A heading that counts as one of the grid's turns from exactly there.
-  start = if before == after { @grid.headings[before] } else { grids.wrap(heading) }
+  start = if before == after { @grid.headings[before] } else { circle.wrap(heading) }
   (at, degrees) = @turn_for_more(lowest, before, after, start, weather.wind, enough)
     else return Outlook { verdict, sector, advice: :stay }
 
@@ -265,7 +268,7 @@ fn Index.worst_between(
   listed: [Size],
   before: Size,
   after: Size,
-  levels: grids.Levels,
+  levels: Levels,
   wind: F64,
 ) -> WorstVerdict {
   proved require @is_selection(listed)
@@ -296,7 +299,7 @@ fn Index.worst_beyond_grid(
   after: Size,
   weather: Weather,
 ) -> WorstVerdict {
-  proved require @is_selection(listed) and grids.is_readable(weather)
+  proved require @is_selection(listed) and rounding.is_readable(weather)
   proved require before < @grid.headings.size and after < @grid.headings.size
   claim never panics
   claim every names: List<Text> {
@@ -305,7 +308,7 @@ fn Index.worst_beyond_grid(
     }
   }
 
-  levels = grids.round_capped(@grid, weather)
+  levels = rounding.round_capped(@grid, weather)
   heights = @heights_between(listed, before, after, levels)
   losing = @names_up_to(listed, i => heights[i], levels.wind)
   if losing.is_empty() { :not_simulated } else { :loses_position(losing) }
@@ -317,7 +320,7 @@ fn Index.heights_between(
   listed: [Size],
   before: Size,
   after: Size,
-  levels: grids.Levels,
+  levels: Levels,
 ) -> List<Size> {
   proved require @is_selection(listed)
   proved require before < @grid.headings.size
@@ -333,7 +336,7 @@ fn Index.heights_between(
 }
 
 // Returns a row for each listed case, with its height at each heading.
-fn Index.height_rows(self, listed: [Size], levels: grids.Levels) -> List<List<Size>> {
+fn Index.height_rows(self, listed: [Size], levels: Levels) -> List<List<Size>> {
   proved require @is_selection(listed) and is_within(levels, @grid)
   claim never panics
   claim @are_rows(result, listed, levels)
@@ -396,7 +399,7 @@ fn Index.worst_choice(
   claim identical(result.heading, @grid.headings[at])
   claim is_margin(result.worst.margin, @grid.winds, lowest, wind)
   claim every names: List<Text> {
-    every levels: grids.Levels {
+    every levels: Levels {
       if @are_positions(listed, names)
           and @are_rows(rows, listed, levels)
           and levels.wind < lowest == @worst_height(names, at, levels) {

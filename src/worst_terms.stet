@@ -9,17 +9,17 @@ spec fn Index.is_list(self, names: [Text]) -> Bool {
 
 // How many of the grid's winds a case takes at one of its headings, in this current and these
 // waves.
-spec fn Index.height(self, name: Str, at: Int, levels: grids.Levels) -> Int {
+spec fn Index.height(self, name: Str, at: Int, levels: Levels) -> Int {
   chains = @cases.get(name) else return 0
   if levels.wave < chains.size { chains[levels.wave].height(at, levels.current) } else { 0 }
 }
 
-spec fn Index.height_between(self, name: Str, from: Int, to: Int, levels: grids.Levels) -> Int {
+spec fn Index.height_between(self, name: Str, from: Int, to: Int, levels: Levels) -> Int {
   min(@height(name, from, levels), @height(name, to, levels))
 }
 
 // The lowest height of any listed case, at one of the grid's headings.
-spec fn Index.worst_height(self, names: [Text], at: Int, levels: grids.Levels) -> Int {
+spec fn Index.worst_height(self, names: [Text], at: Int, levels: Levels) -> Int {
   claim every name in names { result <= @height(name, at, levels) }
   claim names.size == 0 or any name in names { result == @height(name, at, levels) }
 
@@ -36,7 +36,7 @@ spec fn Index.are_named(
   names: [Text],
   from: Int,
   to: Int,
-  levels: grids.Levels,
+  levels: Levels,
   most: Int,
 ) -> Bool {
   (every name in shown {
@@ -63,7 +63,7 @@ spec fn Index.is_worst_margin(
   names: [Text],
   from: Int,
   to: Int,
-  levels: grids.Levels,
+  levels: Levels,
   wind: F64,
 ) -> Bool {
   lowest = min(@worst_height(names, from, levels), @worst_height(names, to, levels))
@@ -83,7 +83,7 @@ spec fn Index.is_worst_verdict(
   names: [Text],
   from: Int,
   to: Int,
-  levels: grids.Levels,
+  levels: Levels,
   wind: F64,
 ) -> Bool {
   match shown {
@@ -103,8 +103,8 @@ spec fn Index.is_beyond_grid_verdict(
   to: Int,
   weather: Weather,
 ) -> Bool {
-  if not grids.is_readable(weather) { return false }
-  levels = grids.round_capped(@grid, weather)
+  if not rounding.is_readable(weather) { return false }
+  levels = rounding.round_capped(@grid, weather)
   match shown {
     :holds(_) => false
     :loses_position(losing) =>
@@ -118,7 +118,7 @@ spec fn Index.are_worst_choices(
   self,
   choices: [WorstChoice],
   names: [Text],
-  levels: grids.Levels,
+  levels: Levels,
   wind: F64,
 ) -> Bool {
   (every choice in choices { @is_worst_choice(choice, names, levels, wind) })
@@ -133,7 +133,7 @@ spec fn Index.is_worst_choice(
   self,
   choice: WorstChoice,
   names: [Text],
-  levels: grids.Levels,
+  levels: Levels,
   wind: F64,
 ) -> Bool {
   any at, heading in @grid.headings {
@@ -153,17 +153,11 @@ spec fn is_most_margin_first(choices: [WorstChoice]) -> Bool {
 
 // Whether a heading was simulated, and every listed case is at least `least` high on both sides of
 // it.
-spec fn Index.is_clear(
-  self,
-  names: [Text],
-  heading: F64,
-  levels: grids.Levels,
-  least: Int,
-) -> Bool {
+spec fn Index.is_clear(self, names: [Text], heading: F64, levels: Levels, least: Int) -> Bool {
   every from in 0..@grid.headings.size {
     every to in 0..@grid.headings.size {
-      if grids.is_between(@grid.headings, from, to, heading) {
-        not grids.is_in_wide_gap(@grid.headings, from, to, heading)
+      if circle.is_between(@grid.headings, from, to, heading) {
+        not circle.is_in_wide_gap(@grid.headings, from, to, heading)
           and @worst_height(names, from, levels) >= least
           and @worst_height(names, to, levels) >= least
       }
@@ -172,7 +166,7 @@ spec fn Index.is_clear(
 }
 
 // Whether every listed case holds all over the sector, and some case doesn't just past either end.
-spec fn Index.is_widest(self, sector: Sector, names: [Text], levels: grids.Levels) -> Bool {
+spec fn Index.is_widest(self, sector: Sector, names: [Text], levels: Levels) -> Bool {
   (if sector is :arc(from, to) { @grid.headings.has(from) and @grid.headings.has(to) })
     and (every other: F64 {
       if turning.is_inside(sector, other) { @is_clear(names, other, levels, levels.wind + 1) }
@@ -190,7 +184,7 @@ spec fn Index.is_harmless(
   turn: Turn,
   names: [Text],
   heading: F64,
-  levels: grids.Levels,
+  levels: Levels,
   now: Int,
 ) -> Bool {
   every other: F64 {
@@ -210,7 +204,7 @@ spec fn Index.is_outlook(
   heading: F64,
   from: Int,
   to: Int,
-  levels: grids.Levels,
+  levels: Levels,
   wind: F64,
 ) -> Bool {
   start = if from == to and @grid.headings.get(from) is some(run) { run } else { heading }

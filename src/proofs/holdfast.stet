@@ -28,7 +28,7 @@ spec fn is_limited_by(results: Table, from: Int, to: Int, weather: Weather, heig
 
 // Whether these are just the headings before `end` that are above the wind's level, with their
 // heights.
-spec fn are_above(found: [(Size, Size)], stored: Chain, levels: grids.Levels, end: Int) -> Bool {
+spec fn are_above(found: [(Size, Size)], stored: Chain, levels: Levels, end: Int) -> Bool {
   (every item in found {
     item.0 < end and levels.wind < item.1 == stored.height(item.0, levels.current)
   })
@@ -50,10 +50,10 @@ spec fn is_margin(shown: Margin, winds: [F64], height: Int, wind: F64) -> Bool {
 }
 
 // A stored height says just which winds the table allows at its heading.
-proof fn heights_decide(chains: [Chain], results: Table, weather: Weather, levels: grids.Levels) {
+proof fn heights_decide(chains: [Chain], results: Table, weather: Weather, levels: Levels) {
   require are_boundary(chains, results), levels.wave < chains.size
-  require grids.is_rounded_up(results.grid.currents, weather.current, levels.current)
-  require grids.is_rounded_up(results.grid.waves, weather.wave, levels.wave)
+  require rounding.is_rounded_up(results.grid.currents, weather.current, levels.current)
+  require rounding.is_rounded_up(results.grid.waves, weather.wave, levels.wave)
 
   spec stored = chains[levels.wave]
   claim every heading in 0..results.grid.headings.size {

@@ -13,7 +13,7 @@ spec fn can_step(headings: [F64], heights: [Size], at: Int, way: Way, least: Int
   next = next_to(at, way, heights.size)
   0 <= next < heights.size
     and heights[next] >= least
-    and not grids.is_wide_after(headings, if way == :rising { at } else { next })
+    and not circle.is_wide_after(headings, if way == :rising { at } else { next })
 }
 
 // Whether a position is met in going one way from `start` to `end`.
@@ -48,8 +48,8 @@ pub spec fn is_start(
   least: Int,
 ) -> Bool {
   heights.size == headings.size
-    and grids.is_between(headings, before, after, heading)
-    and not grids.is_in_wide_gap(headings, before, after, heading)
+    and circle.is_between(headings, before, after, heading)
+    and not circle.is_in_wide_gap(headings, before, after, heading)
     and heights[before] >= least
     and heights[after] >= least
 }
@@ -76,7 +76,7 @@ pub spec fn are_goals(
 proof fn open_is_clear(grid: Grid, heights: [Size], first: Int, last: Int, least: Int) {
   require is_open(grid.headings, heights, first, last, least)
   claim every heading: F64 {
-    if grids.is_on_arc(grid.headings[first], grid.headings[last], heading) {
+    if circle.is_on_arc(grid.headings[first], grid.headings[last], heading) {
       is_clear(grid.headings, heights, heading, least)
     }
   }
@@ -93,11 +93,11 @@ proof fn stop_is_an_end(grid: Grid, heights: [Size], at: Int, way: Way, least: I
   spec to = if way == :rising { next_to(at, way, heights.size) } else { at }
   claim every heading: F64 {
     if (if way == :rising {
-      grids.is_just_after(grid.headings, grid.headings[at], heading)
+      circle.is_just_after(grid.headings, grid.headings[at], heading)
     } else {
-      grids.is_just_before(grid.headings, grid.headings[at], heading)
+      circle.is_just_before(grid.headings, grid.headings[at], heading)
     }) {
-      grids.is_between(grid.headings, from, to, heading)
+      circle.is_between(grid.headings, from, to, heading)
         and not is_clear(grid.headings, heights, heading, least)
     }
   }
@@ -109,13 +109,15 @@ proof fn stop_is_an_end(grid: Grid, heights: [Size], at: Int, way: Way, least: I
 proof fn stopping_is_shorter(grid: Grid, heading: F64, end: F64) {
   claim every target in grid.headings {
     if 0.0 <= heading < 360.0 {
-      (if grids.is_on_arc(heading, target, end) { span(heading, end) <= span(heading, target) })
-        and if grids.is_on_arc(target, heading, end) { span(end, heading) <= span(target, heading) }
+      (if circle.is_on_arc(heading, target, end) { span(heading, end) <= span(heading, target) })
+        and if circle.is_on_arc(target, heading, end) {
+          span(end, heading) <= span(target, heading)
+        }
     }
   } by {
     if 0.0 <= heading < 360.0 {
-      grids.part_is_shorter(heading, end, target)
-      grids.part_is_shorter(target, end, heading)
+      circle.part_is_shorter(heading, end, target)
+      circle.part_is_shorter(target, end, heading)
     }
   }
 }

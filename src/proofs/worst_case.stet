@@ -17,7 +17,7 @@ spec fn Index.are_positions(self, listed: [Size], names: [Text]) -> Bool {
     }
 }
 
-spec fn Index.are_rows(self, rows: [List<Size>], listed: [Size], levels: grids.Levels) -> Bool {
+spec fn Index.are_rows(self, rows: [List<Size>], listed: [Size], levels: Levels) -> Bool {
   @is_selection(listed) and rows.size == listed.size and every i, row in rows {
     row.size == @grid.headings.size and every at, height in row {
       height <= @grid.winds.size and height == @height(@cases.key_at(listed[i]), at, levels)
@@ -25,13 +25,13 @@ spec fn Index.are_rows(self, rows: [List<Size>], listed: [Size], levels: grids.L
   }
 }
 
-spec fn Index.are_worst_heights(self, lowest: [Size], names: [Text], levels: grids.Levels) -> Bool {
+spec fn Index.are_worst_heights(self, lowest: [Size], names: [Text], levels: Levels) -> Bool {
   lowest.size == @grid.headings.size and every at, height in lowest {
     height <= @grid.winds.size and height == @worst_height(names, at, levels)
   }
 }
 
-spec fn is_within(levels: grids.Levels, grid: Grid) -> Bool {
+spec fn is_within(levels: Levels, grid: Grid) -> Bool {
   levels.wind < grid.winds.size
     and levels.current < grid.currents.size
     and levels.wave < grid.waves.size
@@ -44,7 +44,7 @@ spec fn is_lowest(rows: [List<Size>], count: Int, at: Int, height: Int) -> Bool 
     and any i in 0..count { height == rows[i][at] }
 }
 
-proof fn clear_is_the_same(index: Index, lowest: [Size], names: [Text], levels: grids.Levels) {
+proof fn clear_is_the_same(index: Index, lowest: [Size], names: [Text], levels: Levels) {
   require index.are_worst_heights(lowest, names, levels)
   claim every heading: F64 {
     every least: Int {
@@ -64,7 +64,7 @@ internal proof fn clear_heading_holds(
 ) {
   require names.has(name)
   claim if 0.0 <= heading < 360.0
-      and grids.round_weather(index.grid, weather) returns some(levels)
+      and rounding.round_weather(index.grid, weather) returns some(levels)
       and index.verdict(name, heading, weather) returns verdict {
     every least in levels.wind + 1..=index.grid.winds.size {
       if index.is_clear(names, heading, levels, least) {
@@ -80,8 +80,8 @@ internal proof fn clear_heading_holds(
 internal proof fn heights_never_rise(index: Index, name: Text, results: Table) {
   require index.stores(name, results)
   claim every at in 0..index.grid.headings.size {
-    every milder: grids.Levels {
-      every worse: grids.Levels {
+    every milder: Levels {
+      every worse: Levels {
         if is_within(worse, index.grid)
             and milder.current <= worse.current
             and milder.wave <= worse.wave {
