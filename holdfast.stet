@@ -219,34 +219,17 @@ pub fn Index.verdict(self, failure_case: Str, heading: F64, weather: Weather) ->
   }
 
   // This is the same answer in stored heights, which is how the worst case is claimed.
-  claim if succeeds
-      and rounding.round_weather(@grid, weather) is some(levels)
-      and circle.headings_around(@grid, heading) is some((from, to)) {
-    if result is :holds(shown) {
-      levels.wind < @height_between(failure_case, from, to, levels)
-        and is_margin(
-          shown,
-          @grid.winds,
-          @height_between(failure_case, from, to, levels),
-          weather.wind,
-        )
-    } else {
-      result is :loses_position and @height_between(failure_case, from, to, levels) <= levels.wind
-    }
-  }
-
-  claim if succeeds
-      and rounding.round_weather(@grid, weather) is none
-      and circle.headings_around(@grid, heading) is some((from, to)) {
-    edge = rounding.round_capped(@grid, weather)
-    (result is :loses_position) == (@height_between(failure_case, from, to, edge) <= edge.wind)
+  claim if succeeds and circle.headings_around(@grid, heading) is some((from, to)) {
+    levels = rounding.round_weather(@grid, weather)
+    stored = @height_between(failure_case, from, to, levels)
+    (result is :loses_position) == (stored <= levels.wind)
+      and if result is :holds(shown) { is_margin(shown, @grid.winds, stored, weather.wind) }
   }
 
   chains = @cases.get(failure_case) else fail UnknownCase { name: failure_case }
   around = circle.headings_around(@grid, heading)
-  rounded = rounding.round_weather(@grid, weather)
+  levels = rounding.round_weather(@grid, weather)
   (before, after) = around else return :not_simulated
-  levels = rounded else rounding.round_capped(@grid, weather)
 
   height = chains[levels.wave].lower_height(before, after, levels.current)
   proof grids.axis_rises(@grid.winds)
@@ -259,7 +242,8 @@ pub fn Index.verdict(self, failure_case: Str, heading: F64, weather: Weather) ->
   }
 
   if height <= levels.wind { return :loses_position }
-  if rounded is none { :not_simulated } else { :holds(margin(@grid.winds, height, weather.wind)) }
+  if levels.is_beyond_grid { return :not_simulated }
+  :holds(margin(@grid.winds, height, weather.wind))
 }
 
 // Returns each of the grid's headings at which the ship holds its position, with the most margin
@@ -278,7 +262,8 @@ pub fn Index.best_headings(self, failure_case: Str, weather: Weather) -> List<Ch
   }
 
   chains = @cases.get(failure_case) else fail UnknownCase { name: failure_case }
-  levels = try rounding.round_weather(@grid, weather)
+  if rounding.is_beyond_grid(@grid, weather) { return none }
+  levels = rounding.round_weather(@grid, weather)
 
   ranked = ranked_heights(chains[levels.wave], levels)
   choices = ranked.map(((heading, height)) => {

@@ -50,19 +50,17 @@ pub fn Index.worst_verdict(
   claim succeeds
     == (@is_list(failure_cases) and heading.is_finite() and rounding.is_readable(weather))
   claim if succeeds {
-    match (circle.headings_around(@grid, heading), rounding.round_weather(@grid, weather)) {
-      (some((from, to)), some(levels)) =>
-        @is_worst_verdict(result, failure_cases, from, to, levels, weather.wind)
-      (some((from, to)), none) => @is_beyond_grid_verdict(result, failure_cases, from, to, weather)
-      (none, _) => result is :not_simulated
+    levels = rounding.round_weather(@grid, weather)
+    match circle.headings_around(@grid, heading) {
+      some((from, to)) => @is_worst_verdict(result, failure_cases, from, to, levels, weather.wind)
+      none => result is :not_simulated
     }
   }
 
   listed = @positions_of(failure_cases)
   around = circle.headings_around(@grid, heading)
-  rounded = rounding.round_weather(@grid, weather)
+  levels = rounding.round_weather(@grid, weather)
   (before, after) = around else return :not_simulated
-  levels = rounded else return @worst_beyond_grid(listed, before, after, weather)
   @worst_between(listed, before, after, levels, weather.wind)
 }
 
@@ -78,14 +76,13 @@ pub fn Index.worst_best_headings(
   claim succeeds == (@is_list(failure_cases) and rounding.is_readable(weather))
   claim if succeeds { (result is none) == @grid.is_exceeded_by(weather) }
   claim if succeeds and result is some(choices) { is_most_margin_first(choices) }
-  claim if succeeds
-      and result is some(choices)
-      and rounding.round_weather(@grid, weather) is some(levels) {
-    @are_worst_choices(choices, failure_cases, levels, weather.wind)
+  claim if succeeds and result is some(choices) {
+    @are_worst_choices(choices, failure_cases, rounding.round_weather(@grid, weather), weather.wind)
   }
 
   listed = @positions_of(failure_cases)
-  levels = try rounding.round_weather(@grid, weather)
+  if rounding.is_beyond_grid(@grid, weather) { return none }
+  levels = rounding.round_weather(@grid, weather)
 
   rows = @height_rows(listed, levels)
   lowest = lowest_in_each_column(rows)
@@ -112,12 +109,11 @@ pub fn Index.safe_sector(self, failure_cases: [Text], heading: F64, weather: Wea
   claim succeeds
     == (@is_list(failure_cases) and heading.is_finite() and rounding.is_readable(weather))
   claim if succeeds {
-    match (circle.headings_around(@grid, heading), rounding.round_weather(@grid, weather)) {
-      (some((from, to)), some(levels)) =>
+    levels = rounding.round_weather(@grid, weather)
+    match circle.headings_around(@grid, heading) {
+      some((from, to)) =>
         @is_outlook(result, failure_cases, circle.wrapped(heading), from, to, levels, weather.wind)
-      (some((from, to)), none) => result is Outlook { verdict, sector: none, advice: none }
-        and @is_beyond_grid_verdict(verdict, failure_cases, from, to, weather)
-      (none, _) => result is Outlook { verdict: :not_simulated, sector: none, advice: none }
+      none => result is Outlook { verdict: :not_simulated, sector: none, advice: none }
     }
   }
 
@@ -146,12 +142,11 @@ pub fn Index.safe_sector_with_enough(
       and enough.is_finite()
       and enough >= 0.0)
   claim if succeeds {
-    match (circle.headings_around(@grid, heading), rounding.round_weather(@grid, weather)) {
-      (some((from, to)), some(levels)) =>
+    levels = rounding.round_weather(@grid, weather)
+    match circle.headings_around(@grid, heading) {
+      some((from, to)) =>
         @is_outlook(result, failure_cases, circle.wrapped(heading), from, to, levels, weather.wind)
-      (some((from, to)), none) => result is Outlook { verdict, sector: none, advice: none }
-        and @is_beyond_grid_verdict(verdict, failure_cases, from, to, weather)
-      (none, _) => result is Outlook { verdict: :not_simulated, sector: none, advice: none }
+      none => result is Outlook { verdict: :not_simulated, sector: none, advice: none }
     }
   }
 
@@ -173,12 +168,11 @@ fn Index.outlook(
   claim succeeds
     == (@is_list(failure_cases) and heading.is_finite() and rounding.is_readable(weather))
   claim if succeeds {
-    match (circle.headings_around(@grid, heading), rounding.round_weather(@grid, weather)) {
-      (some((from, to)), some(levels)) =>
+    levels = rounding.round_weather(@grid, weather)
+    match circle.headings_around(@grid, heading) {
+      some((from, to)) =>
         @is_outlook(result, failure_cases, circle.wrapped(heading), from, to, levels, weather.wind)
-      (some((from, to)), none) => result is Outlook { verdict, sector: none, advice: none }
-        and @is_beyond_grid_verdict(verdict, failure_cases, from, to, weather)
-      (none, _) => result is Outlook { verdict: :not_simulated, sector: none, advice: none }
+      none => result is Outlook { verdict: :not_simulated, sector: none, advice: none }
     }
   }
 
@@ -188,10 +182,8 @@ fn Index.outlook(
 
   listed = @positions_of(failure_cases)
   around = circle.headings_around(@grid, heading)
-  rounded = rounding.round_weather(@grid, weather)
+  levels = rounding.round_weather(@grid, weather)
   (before, after) = around else return Outlook { verdict: :not_simulated }
-  levels = rounded
-    else return Outlook { verdict: @worst_beyond_grid(listed, before, after, weather) }
   verdict = @worst_between(listed, before, after, levels, weather.wind)
   :holds(now) = verdict else return Outlook { verdict }
 
@@ -284,34 +276,12 @@ fn Index.worst_between(
 
   heights = @heights_between(listed, before, after, levels)
   lowest = heights.min() else panic("a case is listed")
-  if levels.wind < lowest {
-    :holds(@worst_margin(listed, i => heights[i], lowest, wind))
-  } else {
-    :loses_position(@names_up_to(listed, i => heights[i], levels.wind))
-  }
-}
-
-// Names the listed cases that already lose position at the edge of the grid, if there are any.
-fn Index.worst_beyond_grid(
-  self,
-  listed: [Size],
-  before: Size,
-  after: Size,
-  weather: Weather,
-) -> WorstVerdict {
-  proved require @is_selection(listed) and rounding.is_readable(weather)
-  proved require before < @grid.headings.size and after < @grid.headings.size
-  claim never panics
-  claim every names: List<Text> {
-    if @are_positions(listed, names) {
-      @is_beyond_grid_verdict(result, names, before, after, weather)
-    }
+  if lowest <= levels.wind {
+    return :loses_position(@names_up_to(listed, i => heights[i], levels.wind))
   }
 
-  levels = rounding.round_capped(@grid, weather)
-  heights = @heights_between(listed, before, after, levels)
-  losing = @names_up_to(listed, i => heights[i], levels.wind)
-  if losing.is_empty() { :not_simulated } else { :loses_position(losing) }
+  if levels.is_beyond_grid { return :not_simulated }
+  :holds(@worst_margin(listed, i => heights[i], lowest, wind))
 }
 
 // Returns each listed case's height, which is the lower of those at two headings.

@@ -76,7 +76,7 @@ spec fn Index.is_worst_margin(
     }
 }
 
-// Whether this is the verdict for a heading and weather that were simulated.
+// Whether this is the verdict for a heading that was simulated.
 spec fn Index.is_worst_verdict(
   self,
   shown: WorstVerdict,
@@ -87,29 +87,12 @@ spec fn Index.is_worst_verdict(
   wind: F64,
 ) -> Bool {
   match shown {
-    :holds(worst) => @is_worst_margin(worst, names, from, to, levels, wind)
+    :holds(worst) =>
+      not levels.is_beyond_grid and @is_worst_margin(worst, names, from, to, levels, wind)
     :loses_position(losing) =>
       losing.size > 0 and @are_named(losing, names, from, to, levels, levels.wind)
-    :not_simulated => false
-  }
-}
-
-// Whether this is the verdict for weather beyond the grid, at a heading that was simulated.
-spec fn Index.is_beyond_grid_verdict(
-  self,
-  shown: WorstVerdict,
-  names: [Text],
-  from: Int,
-  to: Int,
-  weather: Weather,
-) -> Bool {
-  if not rounding.is_readable(weather) { return false }
-  levels = rounding.round_capped(@grid, weather)
-  match shown {
-    :holds(_) => false
-    :loses_position(losing) =>
-      losing.size > 0 and @are_named(losing, names, from, to, levels, levels.wind)
-    :not_simulated => every name in names { levels.wind < @height_between(name, from, to, levels) }
+    :not_simulated => levels.is_beyond_grid
+      and every name in names { levels.wind < @height_between(name, from, to, levels) }
   }
 }
 
@@ -194,7 +177,7 @@ spec fn Index.is_harmless(
   }
 }
 
-// Whether this is right for a heading and weather that were simulated, whatever is enough. The
+// Whether this is right for a heading that was simulated, whatever is enough. The
 // heading has been wrapped, and lies between `from` and `to`, or counts as that one if they're the
 // same.
 spec fn Index.is_outlook(

@@ -64,7 +64,8 @@ internal proof fn clear_heading_holds(
 ) {
   require names.has(name)
   claim if 0.0 <= heading < 360.0
-      and rounding.round_weather(index.grid, weather) returns some(levels)
+      and rounding.round_weather(index.grid, weather) returns levels
+      and not levels.is_beyond_grid
       and index.verdict(name, heading, weather) returns verdict {
     every least in levels.wind + 1..=index.grid.winds.size {
       if index.is_clear(names, heading, levels, least) {
