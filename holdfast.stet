@@ -7,7 +7,7 @@ part src/worst_case, src/terms, src/worst_terms, src/proofs/holdfast, src/proofs
 
 import ./src/boundary
 import ./src/chain { Chain }
-import ./src/circle
+import ./src/circle { Place }
 import ./src/format
 import ./src/grid as grids
 import ./src/rounding { Levels }
@@ -183,59 +183,24 @@ pub fn Index.verdict(self, failure_case: Str, heading: F64, weather: Weather) ->
     fails UnknownCase | BadReading {
   claim never panics except [spare_wind]
   claim terminates
-  claim succeeds
-    == (@has_case(failure_case) and heading.is_finite() and rounding.is_readable(weather))
-  claim if succeeds {
-    if circle.headings_around(@grid, heading) is none {
-      result is :not_simulated
-    } else if @grid.is_exceeded_by(weather) {
-      result is not :holds(_)
-    } else {
-      result is not :not_simulated
-    }
-  }
+  claim succeeds == (@has_case(failure_case) and are_readings(heading, weather))
 
-  // The ship holds just where the table allows it at the headings on both sides.
+  // The answer is the one that the failure case's raw table gives.
   claim every results: Table {
-    if succeeds
-        and @stores(failure_case, results)
-        and circle.headings_around(@grid, heading) is some((from, to)) {
-      if result is :holds(shown) {
-        holds_with(results, from, to, weather, shown)
-      } else {
-        not both_allow(results, from, to, weather, weather.wind)
-      }
+    if succeeds and @stores(failure_case, results) {
+      is_verdict(result, results, circle.place_of(@grid, heading), weather)
     }
-  }
-
-  // It loses position just where the table doesn't allow the weather, as far as the grid goes.
-  claim every results: Table {
-    if succeeds
-        and @stores(failure_case, results)
-        and circle.headings_around(@grid, heading) is some((from, to)) {
-      (result is :loses_position)
-        == not both_allow(results, from, to, @grid.capped(weather), @grid.capped(weather).wind)
-    }
-  }
-
-  // This is the same answer in stored heights, which is how the worst case is claimed.
-  claim if succeeds and circle.headings_around(@grid, heading) is some((from, to)) {
-    levels = rounding.round_weather(@grid, weather)
-    stored = @height_between(failure_case, from, to, levels)
-    (result is :loses_position) == (stored <= levels.wind)
-      and if result is :holds(shown) { is_margin(shown, @grid.winds, stored, weather.wind) }
   }
 
   chains = @cases.get(failure_case) else fail UnknownCase { name: failure_case }
-  around = circle.headings_around(@grid, heading)
-  levels = rounding.round_weather(@grid, weather)
-  (before, after) = around else return :not_simulated
+  Situation { place, levels, wind } =
+    situation_of(@grid, heading, weather) else return :not_simulated
 
-  height = chains[levels.wave].lower_height(before, after, levels.current)
+  height = chains[levels.wave].lower_height(place.before, place.after, levels.current)
   proof grids.axis_rises(@grid.winds)
   prove every results: Table {
     if @stores(failure_case, results) {
-      is_limited_by(results, before, after, @grid.capped(weather), height)
+      is_limited_by(results, place.before, place.after, @grid.capped(weather), height)
     }
   } by {
     heights_decide(chains, results, @grid.capped(weather), levels)
@@ -243,7 +208,27 @@ pub fn Index.verdict(self, failure_case: Str, heading: F64, weather: Weather) ->
 
   if height <= levels.wind { return :loses_position }
   if levels.is_beyond_grid { return :not_simulated }
-  :holds(margin(@grid.winds, height, weather.wind))
+  :holds(margin(@grid.winds, height, wind))
+}
+
+// A question's heading and weather, placed on the grid. Margins are from the wind that was
+// measured.
+data Situation { place: Place, levels: Levels, wind: F64 }
+
+// Returns none if the heading is in too wide a gap. A broken reading fails even there.
+fn situation_of(grid: Grid, heading: F64, weather: Weather) -> Situation? fails BadReading {
+  claim succeeds == are_readings(heading, weather)
+  claim if succeeds {
+    identical(result?.place, circle.place_of(grid, heading))
+      and if result is some(situation) {
+        situation.levels == rounding.round_weather(grid, weather)
+          and identical(situation.wind, weather.wind)
+      }
+  }
+
+  place = circle.place_of(grid, heading)
+  levels = rounding.round_weather(grid, weather)
+  Situation { place: try place, levels, wind: weather.wind }
 }
 
 // Returns each of the grid's headings at which the ship holds its position, with the most margin

@@ -12,21 +12,35 @@ const wide_gap = 30.05
 // this are taken to be the same.
 pub const angle_tolerance = 1e-9
 
-// Returns the positions of the simulated headings on either side of a heading, going around the
-// circle. They're the same if the heading is on the grid, or had to be wrapped and is then within
-// the tolerance of it. It returns none if they're 30.05° or more apart.
-pub fn headings_around(grid: Grid, heading: F64) -> (Size, Size)? fails BadReading {
+// Where the ship's heading lies among the grid's.
+pub data Place {
+  // The positions of the simulated headings on either side, going around the circle. They're the
+  // same if the heading counts as one of the grid's.
+  before: Size,
+  after: Size,
+
+  // The heading that turns are measured from, which is the grid's own if it counts as one.
+  heading: F64,
+}
+
+// A heading counts as one of the grid's if it's equal to it, or had to be wrapped and is then
+// within the tolerance of it. Any other has no place if its neighbors are 30.05° or more apart.
+pub fn place_of(grid: Grid, heading: F64) -> Place? fails BadReading {
   claim succeeds == heading.is_finite()
+  claim if succeeds and result is some(Place { before, after, heading: start }) {
+    before < grid.headings.size
+      and after < grid.headings.size
+      and identical(start, if before == after { grid.headings[before] } else { wrapped(heading) })
+  }
 
   // That std's floor_mod gives a number on the circle is only tested.
   claim if succeeds and 0.0 <= wrapped(heading) < 360.0 {
     if wraps_onto_grid(grid.headings, heading) {
-      result is some((from, to))
-        and from == to
-        and is_nearest(grid.headings, from, wrapped(heading))
-    } else if result is some((from, to)) {
-      is_between(grid.headings, from, to, wrapped(heading))
-        and not is_in_wide_gap(grid.headings, from, to, wrapped(heading))
+      result is some(place)
+        and place.before == place.after
+        and is_nearest(grid.headings, place.before, wrapped(heading))
+    } else if result is some(place) {
+      is_place(grid.headings, place) and place.heading == wrapped(heading)
     } else {
       any from in 0..grid.headings.size {
         is_in_wide_gap(grid.headings, from, next_heading(grid.headings, from), wrapped(heading))
@@ -41,18 +55,22 @@ pub fn headings_around(grid: Grid, heading: F64) -> (Size, Size)? fails BadReadi
   next = headings.partition_point(value => value <= degrees)
   (before, after) = if 0 < next <= last { (next - 1, next) } else { (last, 0) }
   proof neighbors_are_nearest(grid, before, after, degrees)
-  if headings[before] == degrees { return (before, before) }
+  if headings[before] == degrees { return place_on_grid(grid, before) }
 
   if degrees != heading {
     (fall, rise) = (span(headings[before], degrees), span(degrees, headings[after]))
     nearest = if rise <= fall { after } else { before }
-    if min(fall, rise) < angle_tolerance { return (nearest, nearest) }
+    if min(fall, rise) < angle_tolerance { return place_on_grid(grid, nearest) }
   }
 
-  if is_narrow_gap(grid, before) { (before, after) } else { none }
+  if is_narrow_gap(grid, before) { Place { before, after, heading: degrees } } else { none }
 }
 
-pub fn wrap(heading: F64) -> F64 {
+fn place_on_grid(grid: Grid, at: Size) -> Place {
+  Place { before: at, after: at, heading: grid.headings[at] }
+}
+
+fn wrap(heading: F64) -> F64 {
   if 0.0 <= heading < 360.0 { heading } else { heading.floor_mod(360.0) }
 }
 
@@ -78,7 +96,15 @@ pub fn is_narrow_gap(grid: Grid, from: Size) -> Bool {
   end - headings[from] < wide_gap
 }
 
-pub spec fn wrapped(heading: F64) -> F64 {
+// Whether a ship can be here: on one of the grid's headings, or in a narrow gap between two.
+pub spec fn is_place(headings: [F64], place: Place) -> Bool {
+  Place { before, after, heading } = place
+  0.0 <= heading < 360.0
+    and is_between(headings, before, after, heading)
+    and not is_in_wide_gap(headings, before, after, heading)
+}
+
+spec fn wrapped(heading: F64) -> F64 {
   if 0.0 <= heading < 360.0 { heading } else { heading.floor_mod(360.0) }
 }
 

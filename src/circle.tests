@@ -1,5 +1,6 @@
 fn around(headings: [F64], heading: F64) -> (Size, Size)? {
-  headings_around(Grid.new(headings, [0.0], [0.0], [0.0]), heading)
+  place = try place_of(Grid.new(headings, [0.0], [0.0], [0.0]), heading)
+  (place.before, place.after)
 }
 
 // These are 10°, 40° and so on to 340°.
@@ -76,7 +77,7 @@ test "whole turns don't change a heading's neighbors" (quarters: u16, turns: Tur
   expect around(all_around, heading + 360.0 * F64(turns)) == neighbors
 }
 
-// The claim on headings_around says nothing unless this holds.
+// The claim on place_of says nothing unless this holds.
 test "any finite heading wraps onto the circle" (bits: u64) {
   heading = F64.from_bits(bits)
   if heading.is_finite() { expect 0.0 <= heading.floor_mod(360.0) < 360.0 }

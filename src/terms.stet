@@ -26,6 +26,20 @@ pub spec fn Index.is_same_as(self, other: Index) -> Bool {
   format.are_same((@grid, @fresh_interval, @cases), (other.grid, other.fresh_interval, other.cases))
 }
 
+spec fn are_readings(heading: F64, weather: Weather) -> Bool {
+  heading.is_finite() and rounding.is_readable(weather)
+}
+
+// Whether this is the table's verdict at the ship's place, which is none in a wide gap. The ship
+// loses position just where the table doesn't allow the weather, as far as the grid goes.
+spec fn is_verdict(shown: Verdict, results: Table, place: Place?, weather: Weather) -> Bool {
+  Place { before, after, .. } = place else return shown is :not_simulated
+  (edge, is_beyond_grid) = (results.grid.capped(weather), results.grid.is_exceeded_by(weather))
+  if not both_allow(results, before, after, edge, edge.wind) { return shown is :loses_position }
+  if is_beyond_grid { return shown is :not_simulated }
+  shown is :holds(margin) and holds_with(results, before, after, weather, margin)
+}
+
 // Whether the table allows a wind at two headings, in the current and waves of this weather.
 spec fn both_allow(results: Table, from: Int, to: Int, weather: Weather, wind: F64) -> Bool {
   allows(results, from, wind, weather.current, weather.wave)

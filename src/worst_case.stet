@@ -47,21 +47,14 @@ pub fn Index.worst_verdict(
 ) -> WorstVerdict fails NoCases | UnknownCase | BadReading {
   claim never panics except [spare_wind]
   claim terminates
-  claim succeeds
-    == (@is_list(failure_cases) and heading.is_finite() and rounding.is_readable(weather))
+  claim succeeds == (@is_list(failure_cases) and are_readings(heading, weather))
   claim if succeeds {
-    levels = rounding.round_weather(@grid, weather)
-    match circle.headings_around(@grid, heading) {
-      some((from, to)) => @is_worst_verdict(result, failure_cases, from, to, levels, weather.wind)
-      none => result is :not_simulated
-    }
+    @is_worst_verdict(result, failure_cases, situation_of(@grid, heading, weather))
   }
 
   listed = @positions_of(failure_cases)
-  around = circle.headings_around(@grid, heading)
-  levels = rounding.round_weather(@grid, weather)
-  (before, after) = around else return :not_simulated
-  @worst_between(listed, before, after, levels, weather.wind)
+  situation = situation_of(@grid, heading, weather) else return :not_simulated
+  @worst_in(listed, situation)
 }
 
 // Returns each of the grid's headings at which every listed case holds, with the most margin first,
@@ -106,15 +99,9 @@ pub fn Index.safe_sector(self, failure_cases: [Text], heading: F64, weather: Wea
     fails NoCases | UnknownCase | BadReading {
   claim never panics except [spare_wind]
   claim terminates
-  claim succeeds
-    == (@is_list(failure_cases) and heading.is_finite() and rounding.is_readable(weather))
+  claim succeeds == (@is_list(failure_cases) and are_readings(heading, weather))
   claim if succeeds {
-    levels = rounding.round_weather(@grid, weather)
-    match circle.headings_around(@grid, heading) {
-      some((from, to)) =>
-        @is_outlook(result, failure_cases, circle.wrapped(heading), from, to, levels, weather.wind)
-      none => result is Outlook { verdict: :not_simulated, sector: none, advice: none }
-    }
+    @is_outlook(result, failure_cases, situation_of(@grid, heading, weather))
   }
 
   @outlook(failure_cases, heading, weather, enough: none)
@@ -137,17 +124,11 @@ pub fn Index.safe_sector_with_enough(
   claim terminates
   claim succeeds
     == (@is_list(failure_cases)
-      and heading.is_finite()
-      and rounding.is_readable(weather)
+      and are_readings(heading, weather)
       and enough.is_finite()
       and enough >= 0.0)
   claim if succeeds {
-    levels = rounding.round_weather(@grid, weather)
-    match circle.headings_around(@grid, heading) {
-      some((from, to)) =>
-        @is_outlook(result, failure_cases, circle.wrapped(heading), from, to, levels, weather.wind)
-      none => result is Outlook { verdict: :not_simulated, sector: none, advice: none }
-    }
+    @is_outlook(result, failure_cases, situation_of(@grid, heading, weather))
   }
 
   claim if succeeds and has_enough(result.verdict, enough) { result.advice is some(:stay) }
@@ -165,15 +146,9 @@ fn Index.outlook(
 ) -> Outlook fails NoCases | UnknownCase | BadReading {
   claim never panics except [spare_wind]
   claim terminates
-  claim succeeds
-    == (@is_list(failure_cases) and heading.is_finite() and rounding.is_readable(weather))
+  claim succeeds == (@is_list(failure_cases) and are_readings(heading, weather))
   claim if succeeds {
-    levels = rounding.round_weather(@grid, weather)
-    match circle.headings_around(@grid, heading) {
-      some((from, to)) =>
-        @is_outlook(result, failure_cases, circle.wrapped(heading), from, to, levels, weather.wind)
-      none => result is Outlook { verdict: :not_simulated, sector: none, advice: none }
-    }
+    @is_outlook(result, failure_cases, situation_of(@grid, heading, weather))
   }
 
   claim if succeeds and enough is some(figure) and has_enough(result.verdict, figure) {
@@ -181,28 +156,25 @@ fn Index.outlook(
   }
 
   listed = @positions_of(failure_cases)
-  around = circle.headings_around(@grid, heading)
-  levels = rounding.round_weather(@grid, weather)
-  (before, after) = around else return Outlook { verdict: :not_simulated }
-  verdict = @worst_between(listed, before, after, levels, weather.wind)
+  situation = situation_of(@grid, heading, weather) else return Outlook { verdict: :not_simulated }
+  verdict = @worst_in(listed, situation)
   :holds(now) = verdict else return Outlook { verdict }
 
+  Situation { place, levels, wind } = situation
   rows = @height_rows(listed, levels)
   lowest = lowest_in_each_column(rows)
   prove @are_worst_heights(lowest, failure_cases, levels)
   proof clear_is_the_same(self, lowest, failure_cases, levels)
   proof grids.axis_rises(@grid.winds)
-  sector = turning.sector(@grid, lowest, before, after, levels.wind + 1)
+  sector = turning.sector(@grid, lowest, place.before, place.after, levels.wind + 1)
   if enough is some(figure) and is_enough(now.margin, figure) {
     return Outlook { verdict, sector, advice: :stay }
   }
 
-  // A heading that counts as one of the grid's turns from exactly there.
-  start = if before == after { @grid.headings[before] } else { circle.wrap(heading) }
-  (at, degrees) = @turn_for_more(lowest, before, after, start, weather.wind, enough)
+  (at, degrees) = @turn_for_more(lowest, place.before, place.after, place.heading, wind, enough)
     else return Outlook { verdict, sector, advice: :stay }
 
-  to = @worst_choice(listed, rows, at, lowest[at], weather.wind)
+  to = @worst_choice(listed, rows, at, lowest[at], wind)
   Outlook { verdict, sector, advice: :turn(Turn { degrees, to }) }
 }
 
@@ -255,26 +227,17 @@ fn Index.positions_of(self, names: [Text]) -> List<Size> fails NoCases | Unknown
   positions
 }
 
-fn Index.worst_between(
-  self,
-  listed: [Size],
-  before: Size,
-  after: Size,
-  levels: Levels,
-  wind: F64,
-) -> WorstVerdict {
-  proved require @is_selection(listed)
-  proved require before < @grid.headings.size
-    and after < @grid.headings.size
-    and is_within(levels, @grid)
+fn Index.worst_in(self, listed: [Size], situation: Situation) -> WorstVerdict {
+  proved require @is_selection(listed) and is_within(situation.levels, @grid)
+  proved require situation.place.before < @grid.headings.size
+    and situation.place.after < @grid.headings.size
   claim never panics except [spare_wind]
   claim every names: List<Text> {
-    if @are_positions(listed, names) {
-      @is_worst_verdict(result, names, before, after, levels, wind)
-    }
+    if @are_positions(listed, names) { @is_worst_verdict(result, names, situation) }
   }
 
-  heights = @heights_between(listed, before, after, levels)
+  Situation { place, levels, wind } = situation
+  heights = @heights_between(listed, place, levels)
   lowest = heights.min() else panic("a case is listed")
   if lowest <= levels.wind {
     return :loses_position(@names_up_to(listed, i => heights[i], levels.wind))
@@ -284,25 +247,19 @@ fn Index.worst_between(
   :holds(@worst_margin(listed, i => heights[i], lowest, wind))
 }
 
-// Returns each listed case's height, which is the lower of those at two headings.
-fn Index.heights_between(
-  self,
-  listed: [Size],
-  before: Size,
-  after: Size,
-  levels: Levels,
-) -> List<Size> {
-  proved require @is_selection(listed)
-  proved require before < @grid.headings.size
-    and after < @grid.headings.size
-    and is_within(levels, @grid)
+// Returns each listed case's height, which is the lower of those on either side of the ship.
+fn Index.heights_between(self, listed: [Size], place: Place, levels: Levels) -> List<Size> {
+  proved require @is_selection(listed) and is_within(levels, @grid)
+  proved require place.before < @grid.headings.size and place.after < @grid.headings.size
   claim never panics
   claim result.size == listed.size and every i, at in listed {
-    result[i] == @height_between(@cases.key_at(at), before, after, levels)
+    result[i] == @height_between(@cases.key_at(at), place.before, place.after, levels)
       and result[i] <= @grid.winds.size
   }
 
-  listed.map(at => @cases.value_at(at)[levels.wave].lower_height(before, after, levels.current))
+  listed.map(at => {
+    @cases.value_at(at)[levels.wave].lower_height(place.before, place.after, levels.current)
+  })
 }
 
 // Returns a row for each listed case, with its height at each heading.

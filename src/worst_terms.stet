@@ -76,16 +76,15 @@ spec fn Index.is_worst_margin(
     }
 }
 
-// Whether this is the verdict for a heading that was simulated.
+// Whether this is the list's verdict. There's no situation in a wide gap.
 spec fn Index.is_worst_verdict(
   self,
   shown: WorstVerdict,
   names: [Text],
-  from: Int,
-  to: Int,
-  levels: Levels,
-  wind: F64,
+  situation: Situation?,
 ) -> Bool {
+  Situation { place, levels, wind } = situation else return shown is :not_simulated
+  (from, to) = (place.before, place.after)
   match shown {
     :holds(worst) =>
       not levels.is_beyond_grid and @is_worst_margin(worst, names, from, to, levels, wind)
@@ -148,62 +147,55 @@ spec fn Index.is_clear(self, names: [Text], heading: F64, levels: Levels, least:
   }
 }
 
-// Whether every listed case holds all over the sector, and some case doesn't just past either end.
-spec fn Index.is_widest(self, sector: Sector, names: [Text], levels: Levels) -> Bool {
-  (if sector is :arc(from, to) { @grid.headings.has(from) and @grid.headings.has(to) })
-    and (every other: F64 {
-      if turning.is_inside(sector, other) { @is_clear(names, other, levels, levels.wind + 1) }
-    })
+// Whether the sector has the ship in it, every listed case holds all over it, and some case doesn't
+// just past either end.
+spec fn Index.is_sector(self, sector: Sector, names: [Text], situation: Situation) -> Bool {
+  Situation { place, levels, .. } = situation
+  if 0.0 <= place.heading < 360.0 {
+    turning.is_inside(sector, place.heading)
+      and (if sector is :arc(from, to) { @grid.headings.has(from) and @grid.headings.has(to) })
+      and (every other: F64 {
+        if turning.is_inside(sector, other) { @is_clear(names, other, levels, levels.wind + 1) }
+      })
+      and every other: F64 {
+        if turning.is_beside(sector, @grid.headings, other) {
+          not @is_clear(names, other, levels, levels.wind + 1)
+        }
+      }
+  }
+}
+
+// Whether a turn ends at a higher limit than the ship's, and passes no heading at which a listed
+// case is lower than the worst is now.
+spec fn Index.is_safe_gain(
+  self,
+  turn: Turn,
+  names: [Text],
+  situation: Situation,
+  now: Margin,
+) -> Bool {
+  Situation { place, levels, wind } = situation
+  least = min(@worst_height(names, place.before, levels), @worst_height(names, place.after, levels))
+  @is_worst_choice(turn.to, names, levels, wind)
+    and turn.to.worst.margin.wind_limit > now.wind_limit
     and every other: F64 {
-      if turning.is_beside(sector, @grid.headings, other) {
-        not @is_clear(names, other, levels, levels.wind + 1)
+      if 0.0 <= place.heading < 360.0
+          and turning.is_swept(place.heading, turn.degrees, turn.to.heading, other) {
+        @is_clear(names, other, levels, least)
       }
     }
 }
 
-// Whether a turn passes no heading at which a listed case is under the height `now`.
-spec fn Index.is_harmless(
-  self,
-  turn: Turn,
-  names: [Text],
-  heading: F64,
-  levels: Levels,
-  now: Int,
-) -> Bool {
-  every other: F64 {
-    if turning.is_swept(heading, turn.degrees, turn.to.heading, other) {
-      @is_clear(names, other, levels, now)
-    }
-  }
-}
-
-// Whether this is right for a heading that was simulated, whatever is enough. The
-// heading has been wrapped, and lies between `from` and `to`, or counts as that one if they're the
-// same.
-spec fn Index.is_outlook(
-  self,
-  shown: Outlook,
-  names: [Text],
-  heading: F64,
-  from: Int,
-  to: Int,
-  levels: Levels,
-  wind: F64,
-) -> Bool {
-  start = if from == to and @grid.headings.get(from) is some(run) { run } else { heading }
-  is_on_circle = 0.0 <= start < 360.0
-  lowest = min(@worst_height(names, from, levels), @worst_height(names, to, levels))
-  @is_worst_verdict(shown.verdict, names, from, to, levels, wind)
-    and (shown.sector is not none) == (shown.verdict is :holds(_))
-    and (shown.advice is not none) == (shown.verdict is :holds(_))
-    and (if is_on_circle and shown.sector is some(sector) {
-      turning.is_inside(sector, start) and @is_widest(sector, names, levels)
-    })
-    and if shown.advice is some(:turn(turn)) {
-      @is_worst_choice(turn.to, names, levels, wind)
-        and shown.verdict is :holds(now)
-        and turn.to.worst.margin.wind_limit > now.margin.wind_limit
-        and if is_on_circle { @is_harmless(turn, names, start, levels, lowest) }
+// Whether this is right, whatever is enough.
+spec fn Index.is_outlook(self, shown: Outlook, names: [Text], situation: Situation?) -> Bool {
+  @is_worst_verdict(shown.verdict, names, situation)
+    and if shown.verdict is :holds(now) and situation is some(here) {
+      shown.sector is some(sector)
+        and @is_sector(sector, names, here)
+        and shown.advice is some(advice)
+        and if advice is :turn(turn) { @is_safe_gain(turn, names, here, now.margin) }
+    } else {
+      shown.sector is none and shown.advice is none
     }
 }
 

@@ -62,3 +62,23 @@ proof fn heights_decide(chains: [Chain], results: Table, weather: Weather, level
     rules.height_decides(results, heading, weather, levels, stored.height(heading, levels.current))
   }
 }
+
+// A verdict follows the stored heights, in which the questions about a list are claimed. Unlike the
+// claim on `verdict`, this needs no table.
+internal proof fn verdict_follows_heights(index: Index, name: Str, heading: F64, weather: Weather) {
+  claim if index.verdict(name, heading, weather) returns verdict
+      and situation_of(index.grid, heading, weather) returns situation {
+    if situation is some(Situation { place, levels, wind }) {
+      height = index.height_between(name, place.before, place.after, levels)
+      match verdict {
+        :holds(shown) => levels.wind < height
+          and not levels.is_beyond_grid
+          and is_margin(shown, index.grid.winds, height, wind)
+        :loses_position => height <= levels.wind
+        :not_simulated => levels.wind < height and levels.is_beyond_grid
+      }
+    } else {
+      verdict is :not_simulated
+    }
+  }
+}
