@@ -216,7 +216,7 @@ pub fn Index.verdict(self, failure_case: Str, heading: F64, weather: Weather) ->
 data Situation { place: Place, levels: Levels, wind: F64 }
 
 // Returns none if the heading is in too wide a gap. A broken reading fails even there.
-fn situation_of(grid: Grid, heading: F64, weather: Weather) -> Situation? fails BadReading {
+inline fn situation_of(grid: Grid, heading: F64, weather: Weather) -> Situation? fails BadReading {
   claim succeeds == are_readings(heading, weather)
   claim if succeeds {
     identical(result?.place, circle.place_of(grid, heading))

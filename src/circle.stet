@@ -79,7 +79,7 @@ fn wrap(heading: F64) -> F64 {
 // differ by a hair, so compare them within `angle_tolerance`.
 pub fn span(from: F64, to: F64) -> F64 {
   claim if 0.0 <= from < 360.0 and 0.0 <= to < 360.0 {
-    result >= 0.0 and (result > 0.0 or from == to)
+    0.0 <= result <= 360.0 and (result > 0.0 or from == to)
   }
 
   if from <= to { to - from } else { (360.0 - from) + to }

@@ -1,6 +1,6 @@
 // Rounds the weather that's measured onto the grid, toward the harsher case.
 
-import ./grid { BadReading, Grid, Weather, is_axis, is_beyond, is_magnitude }
+import ./grid { Axis, BadReading, Grid, Weather, is_axis, is_beyond, is_magnitude }
 
 // Weather as a position on each of its axes.
 pub data Levels {
@@ -37,22 +37,23 @@ pub fn is_beyond_grid(grid: Grid, weather: Weather) -> Bool fails BadReading {
   claim succeeds == is_readable(weather)
   claim if succeeds { result == grid.is_exceeded_by(weather) }
 
-  if not is_magnitude(weather.wind) { fail BadReading { axis: :wind } }
-  if not is_magnitude(weather.current) { fail BadReading { axis: :current } }
-  if not is_magnitude(weather.wave) { fail BadReading { axis: :wave } }
-  weather.wind > top(grid.winds)
-    or weather.current > top(grid.currents)
-    or weather.wave > top(grid.waves)
+  is_wind_beyond = is_beyond_axis(:wind, grid.winds, weather.wind)
+  is_current_beyond = is_beyond_axis(:current, grid.currents, weather.current)
+  is_wave_beyond = is_beyond_axis(:wave, grid.waves, weather.wave)
+  is_wind_beyond or is_current_beyond or is_wave_beyond
 }
 
-fn top(values: [F64]) -> F64 {
+fn is_beyond_axis(axis: Axis, values: [F64], reading: F64) -> Bool fails BadReading {
   proved require is_axis(values)
-  claim values.has(result) and every value in values { value <= result }
+  claim succeeds == (reading.is_finite() and reading >= 0.0)
+  claim if succeeds { result == is_beyond(values, reading) }
 
-  values[values.size - 1]
+  if 0.0 <= reading <= values[values.size - 1] { return false }
+  if not is_magnitude(reading) { fail BadReading { axis } }
+  true
 }
 
-// A reading that's beyond the axis gets its top level.
+// The search leaves out the top level, so a reading that's beyond the axis ends there too.
 fn round_up(values: [F64], reading: F64) -> Size {
   proved require is_axis(values) and reading.is_finite()
   claim if is_beyond(values, reading) {
@@ -61,7 +62,7 @@ fn round_up(values: [F64], reading: F64) -> Size {
     is_rounded_up(values, reading, result)
   }
 
-  min(values.partition_point(value => value < reading), values.size - 1)
+  values[..values.size - 1].partition_point(value => value < reading)
 }
 
 pub spec fn is_readable(weather: Weather) -> Bool {

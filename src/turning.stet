@@ -1,138 +1,27 @@
 // Where a ship can turn, given a staircase's height at each of the grid's headings.
 
-part proofs/turning
+part turning_terms, proofs/turning
 
-import ./circle { span }
+import ./circle { Place, span }
 import ./grid as grids { Grid }
 
 // An arc runs from its first heading through rising degrees to its second, across north if need be.
 // Both are on the grid, and they may be the same.
 pub type Sector = arc(F64, F64) | whole_circle
 
+// A turn from the ship's place to a position on the grid. The degrees are positive toward rising.
+pub data Route { end: Size, degrees: F64 }
+
 type Way = rising | falling
 
-// Whether a heading isn't in a wide gap, and the heights on both sides of it are at least `least`.
-pub spec fn is_clear(headings: [F64], heights: [Size], heading: F64, least: Int) -> Bool {
-  heights.size == headings.size and every from in 0..headings.size {
-    every to in 0..headings.size {
-      if circle.is_between(headings, from, to, heading) {
-        not circle.is_in_wide_gap(headings, from, to, heading)
-          and heights[from] >= least
-          and heights[to] >= least
-      }
-    }
-  }
-}
-
-// Whether the grid's positions from `first` through rising degrees to `last` have no wide gap
-// between them, and no height under `least`.
-pub spec fn is_open(headings: [F64], heights: [Size], first: Int, last: Int, least: Int) -> Bool {
-  heights.size == headings.size
-    and 0 <= first < heights.size
-    and 0 <= last < heights.size
-    and every at, height in heights {
-      if is_in_run(first, last, at) {
-        height >= least and (at == last or not circle.is_wide_after(headings, at))
-      }
-    }
-}
-
-spec fn is_in_run(first: Int, last: Int, at: Int) -> Bool {
-  if first <= last { first <= at <= last } else { first <= at or at <= last }
-}
-
-pub spec fn is_inside(sector: Sector, heading: F64) -> Bool {
-  match sector {
-    :arc(from, to) => circle.is_on_arc(from, to, heading)
-    :whole_circle => 0.0 <= heading < 360.0
-  }
-}
-
-// Whether a heading is past an end of the sector, and short of the next of the grid's.
-pub spec fn is_beside(sector: Sector, headings: [F64], heading: F64) -> Bool {
-  sector is :arc(from, to)
-    and (circle.is_just_before(headings, from, heading)
-      or circle.is_just_after(headings, to, heading))
-}
-
-// Whether a turn takes the ship through another heading. Its own and the last one both count.
-pub spec fn is_swept(heading: F64, degrees: F64, target: F64, other: F64) -> Bool {
-  if degrees > 0.0 {
-    circle.is_on_arc(heading, target, other)
-  } else {
-    circle.is_on_arc(target, heading, other)
-  }
-}
-
-// Whether a turn ends higher than the ship is now, and passes nothing that's lower or in a wide
-// gap.
-pub spec fn is_safe_gain(
-  headings: [F64],
-  heights: [Size],
-  before: Int,
-  after: Int,
-  heading: F64,
-  at: Int,
-  degrees: F64,
-) -> Bool {
-  if heights.size != headings.size { return false }
-  if not (0 <= before < heights.size and 0 <= after < heights.size and 0 <= at < heights.size) {
-    return false
-  }
-
-  least = min(heights[before], heights[after])
-  heights[at] > least
-    and if 0.0 <= heading < 360.0 and is_start(headings, heights, before, after, heading, least) {
-      every other: F64 {
-        if is_swept(heading, degrees, headings[at], other) {
-          is_clear(headings, heights, other, least)
-        }
-      }
-    }
-}
-
-// Whether a turn is given if a goal can be reached one way, and is no longer than the turn there.
-// If it goes the other way, it may be longer by less than 10⁻⁹°.
-spec fn misses_no_goal(
-  turn: (Size, F64)?,
-  headings: [F64],
-  heights: [Size],
-  is_goal: [Bool],
-  before: Int,
-  after: Int,
-  heading: F64,
-  way: Way,
-) -> Bool {
-  if not are_goals(headings, heights, is_goal, before, after) { return false }
-  least = min(heights[before], heights[after])
-  start = if way == :rising { after } else { before }
-  every other, target in headings {
-    if is_goal[other] and can_reach(headings, heights, start, other, way, least) {
-      turn is some((_, degrees))
-        and if 0.0 <= heading < 360.0
-            and is_start(headings, heights, before, after, heading, least) {
-              length = if way == :rising { span(heading, target) } else { span(target, heading) }
-              is_other_way = if way == :rising { degrees < 0.0 } else { degrees > 0.0 }
-              degrees.abs() <= length or (is_other_way and degrees.abs() - length < 1e-9)
-            }
-    }
-  }
-}
-
-// Returns the widest arc around two neighbors that has no wide gap, and no height under `least`.
-pub fn sector(grid: Grid, heights: [Size], before: Size, after: Size, least: Size) -> Sector {
-  proved require is_open(grid.headings, heights, before, after, least)
-  proved require after == before or after == next_to(before, :rising, heights.size)
+// Returns the widest arc around the ship that has no wide gap, and no height under `least`.
+pub fn sector(grid: Grid, heights: [Size], place: Place, least: Size) -> Sector {
+  proved require is_open(grid.headings, heights, place.before, place.after, least)
+  proved require place.after == place.before
+    or place.after == next_to(place.before, :rising, heights.size)
   claim never panics
   claim if result is :arc(from, to) { grid.headings.has(from) and grid.headings.has(to) }
-  claim every heading: F64 {
-    if 0.0 <= heading < 360.0
-        and circle.is_between(grid.headings, before, after, heading)
-        and not circle.is_in_wide_gap(grid.headings, before, after, heading) {
-      is_inside(result, heading)
-    }
-  }
-
+  claim if circle.is_place(grid.headings, place) { is_inside(result, place.heading) }
   claim every heading: F64 {
     if is_inside(result, heading) { is_clear(grid.headings, heights, heading, least) }
   }
@@ -144,13 +33,15 @@ pub fn sector(grid: Grid, heights: [Size], before: Size, after: Size, least: Siz
   }
 
   proof grids.axis_rises(grid.headings)
-  first = last_reached(grid, heights, before, :falling, least) else return :whole_circle
-  last = last_reached(grid, heights, after, :rising, least) else return :whole_circle
+  falling = walk(grid, heights, place, :falling, least, stops_at: _ => false)
+  if falling.is_whole_circle { return :whole_circle }
+  rising = walk(grid, heights, place, :rising, least, stops_at: _ => false)
+  (first, last) = (falling.end, rising.end)
 
-  // Each turn stops at the first thing that bars it, so the two can't pass each other.
+  // Each walk stops at the first thing that bars it, so the two can't pass each other.
   prove is_open(grid.headings, heights, first, last, least)
-  prove is_in_run(first, last, before) and is_in_run(first, last, after)
-  prove before == after or before != last
+  prove is_in_run(first, last, place.before) and is_in_run(first, last, place.after)
+  prove place.before == place.after or place.before != last
   proof open_is_clear(grid, heights, first, last, least)
   proof stop_is_an_end(grid, heights, first, :falling, least)
   proof stop_is_an_end(grid, heights, last, :rising, least)
@@ -158,209 +49,165 @@ pub fn sector(grid: Grid, heights: [Size], before: Size, after: Size, least: Siz
 }
 
 // Returns the turn to the highest heading that can be reached without passing one that's lower than
-// the ship's, as a position on the grid and the degrees toward rising. It's none if none is higher.
-// The ship's heading is from 0 up to 360, and lies between `before` and `after`.
-pub fn best_turn(
-  grid: Grid,
-  heights: [Size],
-  before: Size,
-  after: Size,
-  heading: F64,
-) -> (Size, F64)? {
-  proved require heights.size == grid.headings.size
-    and before < heights.size
-    and after < heights.size
-  spec least = min(heights[before], heights[after])
+// the ship's. It's none if none is higher.
+pub fn best_turn(grid: Grid, heights: [Size], place: Place) -> Route? {
+  proved require are_heights(grid.headings, heights, place)
   claim never panics
-  claim if result is some((at, degrees)) {
-    is_safe_gain(grid.headings, heights, before, after, heading, at, degrees)
-  }
+  claim if result is some(route) { is_safe_gain(grid.headings, heights, place, route) }
+  claim misses_none_higher(result, grid.headings, heights, place, :rising)
+  claim misses_none_higher(result, grid.headings, heights, place, :falling)
 
-  // No heading that can be reached is higher.
-  claim every other, height in heights {
-    if is_open(grid.headings, heights, after, other, least)
-        or is_open(grid.headings, heights, other, before, least) {
-      height <= if result is some((at, _)) { heights[at] } else { least }
-    }
-  }
-
-  now = min(heights[before], heights[after])
-  up = highest_reached(grid, heights, after, :rising, now)
-  down = highest_reached(grid, heights, before, :falling, now)
-  if heights[up] <= now and heights[down] <= now { return none }
-
-  proof grids.axis_rises(grid.headings)
-  proof open_is_clear(grid, heights, after, up, now)
-  proof open_is_clear(grid, heights, down, before, now)
-  (rise, fall) = (span(heading, grid.headings[up]), span(grid.headings[down], heading))
-  is_up_better =
-    heights[up] > heights[down] or (heights[up] == heights[down] and not is_shorter(fall, rise))
-  if is_up_better { (up, rise) } else { (down, -fall) }
+  rising = turn_to_highest(grid, heights, place, :rising)
+  falling = turn_to_highest(grid, heights, place, :falling)
+  better_turn(heights, rising, falling, prefer: :higher)
 }
 
-// Returns the shortest turn to a heading that's marked in `is_goal`, in the form of `best_turn` and
-// by the same ways. It's none if no goal can be reached.
-pub fn nearest_turn(
-  grid: Grid,
-  heights: [Size],
-  is_goal: [Bool],
-  before: Size,
-  after: Size,
-  heading: F64,
-) -> (Size, F64)? {
-  proved require are_goals(grid.headings, heights, is_goal, before, after)
+// Returns the shortest turn to a heading that's marked in `is_goal`, without passing one that's
+// lower than the ship's. It's none if no goal can be reached.
+pub fn nearest_turn(grid: Grid, heights: [Size], is_goal: [Bool], place: Place) -> Route? {
+  proved require are_goals(grid.headings, heights, is_goal, place)
   claim never panics
-  claim if result is some((at, degrees)) {
-    is_safe_gain(grid.headings, heights, before, after, heading, at, degrees) and is_goal[at]
+  claim if result is some(route) {
+    is_safe_gain(grid.headings, heights, place, route) and is_goal[route.end]
   }
 
-  claim misses_no_goal(result, grid.headings, heights, is_goal, before, after, heading, :rising)
-  claim misses_no_goal(result, grid.headings, heights, is_goal, before, after, heading, :falling)
+  claim misses_no_goal(result, grid.headings, heights, is_goal, place, :rising)
+  claim misses_no_goal(result, grid.headings, heights, is_goal, place, :falling)
 
-  rising = turn_to_goal(grid, heights, is_goal, before, after, heading, :rising)
-  falling = turn_to_goal(grid, heights, is_goal, before, after, heading, :falling)
-  (up, rise) = rising else return falling
-  (down, fall) = falling else return rising
-  proof near_tie_carries(rise, fall)
-  is_up_better =
-    is_shorter(rise, -fall) or (not is_shorter(-fall, rise) and heights[up] >= heights[down])
-  if is_up_better { rising } else { falling }
+  rising = turn_to_goal(grid, heights, is_goal, place, :rising)
+  falling = turn_to_goal(grid, heights, is_goal, place, :falling)
+  proof near_tie_carries(rising?.degrees else 0.0, falling?.degrees else 0.0)
+  better_turn(heights, rising, falling, prefer: :shorter)
+}
+
+type Preference = higher | shorter
+
+// Chooses between a turn each way. If they tie on what's preferred, the other measure decides, and
+// if they tie on both, the one toward rising degrees wins.
+fn better_turn(heights: [Size], rising: Route?, falling: Route?, prefer: Preference) -> Route? {
+  up = rising else return falling
+  down = falling else return rising
+  (rise, fall) = (up.degrees, -down.degrees)
+  are_as_long = not is_shorter(rise, fall) and not is_shorter(fall, rise)
+  if heights[up.end] != heights[down.end] and (prefer == :higher or are_as_long) {
+    return if heights[up.end] > heights[down.end] { up } else { down }
+  }
+
+  if is_shorter(fall, rise) { down } else { up }
 }
 
 // Whether a turn is shorter than one the other way, by more than rounding. As floats, 352.8° is a
 // hair nearer to 0° than 7.2° is.
 fn is_shorter(length: F64, other: F64) -> Bool { other - length >= circle.angle_tolerance }
 
-// Returns the turn to the first goal that can be reached one way.
-fn turn_to_goal(
-  grid: Grid,
-  heights: [Size],
-  is_goal: [Bool],
-  before: Size,
-  after: Size,
-  heading: F64,
-  way: Way,
-) -> (Size, F64)? {
-  proved require are_goals(grid.headings, heights, is_goal, before, after)
+// Returns the turn to the first of the highest headings one way, if it's higher than the ship's.
+fn turn_to_highest(grid: Grid, heights: [Size], place: Place, way: Way) -> Route? {
+  proved require are_heights(grid.headings, heights, place)
   claim never panics
-  claim if result is some((at, degrees)) {
-    is_safe_gain(grid.headings, heights, before, after, heading, at, degrees) and is_goal[at]
-  }
+  claim if result is some(route) { is_safe_gain(grid.headings, heights, place, route) }
+  claim misses_none_higher(result, grid.headings, heights, place, way)
 
-  claim if 0.0 <= heading < 360.0 and result is some((_, degrees)) {
-    if way == :rising { 0.0 <= degrees <= 720.0 } else { -720.0 <= degrees <= 0.0 }
-  }
-
-  claim misses_no_goal(result, grid.headings, heights, is_goal, before, after, heading, way)
-
-  now = min(heights[before], heights[after])
-  proof grids.axis_rises(grid.headings)
-  match way {
-    :rising => {
-      at = try first_goal(grid, heights, is_goal, after, way, now)
-      proof open_is_clear(grid, heights, after, at, now)
-      proof stopping_is_shorter(grid, heading, grid.headings[at])
-      (at, span(heading, grid.headings[at]))
-    }
-    :falling => {
-      at = try first_goal(grid, heights, is_goal, before, way, now)
-      proof open_is_clear(grid, heights, at, before, now)
-      proof stopping_is_shorter(grid, heading, grid.headings[at])
-      (at, -span(grid.headings[at], heading))
-    }
-  }
+  now = height_at(heights, place)
+  end = walk(grid, heights, place, way, now, stops_at: _ => false).highest
+  if heights[end] > now { route_to(grid, place, end, way) } else { none }
 }
 
-// Returns where a turn has to stop, or none if it can go all the way around.
-fn last_reached(grid: Grid, heights: [Size], start: Size, way: Way, least: Size) -> Size? {
-  proved require heights.size == grid.headings.size
-    and start < heights.size
-    and heights[start] >= least
+// Returns the turn to the first goal that can be reached one way.
+fn turn_to_goal(grid: Grid, heights: [Size], is_goal: [Bool], place: Place, way: Way) -> Route? {
+  proved require are_goals(grid.headings, heights, is_goal, place)
   claim never panics
-  claim if result is some(end) {
-    can_reach(grid.headings, heights, start, end, way, least)
-      and not can_step(grid.headings, heights, end, way, least)
-  } else {
+  claim if result is some(route) {
+    is_safe_gain(grid.headings, heights, place, route)
+      and is_goal[route.end]
+      and if 0.0 <= place.heading < 360.0 { goes(route, way) }
+  }
+
+  claim misses_no_goal(result, grid.headings, heights, is_goal, place, way)
+
+  now = height_at(heights, place)
+  end = walk(grid, heights, place, way, now, stops_at: at => is_goal[at]).end
+  proof grids.axis_rises(grid.headings)
+  proof stopping_is_shorter(grid, place.heading, grid.headings[end])
+  if is_goal[end] { route_to(grid, place, end, way) } else { none }
+}
+
+// Between two headings, the ship has the lower of their heights.
+pub fn height_at(heights: [Size], place: Place) -> Size {
+  min(heights[place.before], heights[place.after])
+}
+
+fn route_to(grid: Grid, place: Place, end: Size, way: Way) -> Route {
+  degrees = match way {
+    :rising => span(place.heading, grid.headings[end])
+    :falling => -span(grid.headings[end], place.heading)
+  }
+
+  Route { end, degrees }
+}
+
+data Walk {
+  // The last position that it came to, and the first of the highest.
+  end: Size,
+  highest: Size,
+
+  // Whether nothing stopped it before it was back at its start.
+  is_whole_circle: Bool = false,
+}
+
+// Goes one way round from the ship, a heading at a time. It ends at the first that `stops_at`
+// accepts, or short of a wide gap or a height under `least`. Being inline, it only works out what
+// its caller reads.
+inline fn walk(
+  grid: Grid,
+  heights: [Size],
+  place: Place,
+  way: Way,
+  least: Size,
+  stops_at: fn(Size) -> Bool,
+) -> Walk {
+  require heights.size == grid.headings.size,
+    place.before < heights.size,
+    place.after < heights.size
+  proved require heights[start_of(place, way)] >= least
+  spec from = start_of(place, way)
+  claim can_reach(grid.headings, heights, from, result.end, way, least)
+  claim can_reach(grid.headings, heights, from, result.highest, way, least)
+  claim if result.is_whole_circle {
     every at, height in heights {
       height >= least and not circle.is_wide_after(grid.headings, at)
     }
+  } else {
+    stops_at(result.end) or not can_step(grid.headings, heights, result.end, way, least)
   }
 
-  var at = start
-  loop {
-    decreases steps_left(start, at, way, heights.size)
-
-    next = step(grid, heights, at, way, least) else return at
-    if next == start { return none }
-    at = next
-  }
-}
-
-// Returns the first of the highest headings that a turn comes to.
-fn highest_reached(grid: Grid, heights: [Size], start: Size, way: Way, least: Size) -> Size {
-  proved require heights.size == grid.headings.size
-    and start < heights.size
-    and heights[start] >= least
-  claim never panics
-  claim can_reach(grid.headings, heights, start, result, way, least)
+  // It looks at each heading that it can reach, unless it has stopped before that one.
   claim every other, height in heights {
-    if can_reach(grid.headings, heights, start, other, way, least) { height <= heights[result] }
+    if can_reach(grid.headings, heights, from, other, way, least) {
+      (stops_at(result.end) and is_passed(result.end, from, other, way))
+        or (not stops_at(other) and height <= heights[result.highest])
+    }
   }
 
+  start = if way == :rising { place.after } else { place.before }
   var at = start, highest = start
-  while step(grid, heights, at, way, least) is some(next) and next != start {
+  while not stops_at(at) {
     invariant can_reach(grid.headings, heights, start, at, way, least)
+    invariant can_reach(grid.headings, heights, start, highest, way, least)
     invariant every other, height in heights {
-      if is_passed(other, start, at, way) { height <= heights[highest] }
+      if is_passed(other, start, at, way) {
+        height <= heights[highest] and (other == at or not stops_at(other))
+      }
     }
 
     decreases steps_left(start, at, way, heights.size)
 
+    next = step(grid, heights, at, way, least) else break
+    if next == start { return Walk { end: at, highest, is_whole_circle: true } }
     at = next
     if heights[at] > heights[highest] { highest = at }
   }
 
-  highest
-}
-
-// Returns the first goal that a turn comes to, or none if it has to stop or comes back to its
-// start.
-fn first_goal(
-  grid: Grid,
-  heights: [Size],
-  is_goal: [Bool],
-  start: Size,
-  way: Way,
-  least: Size,
-) -> Size? {
-  proved require heights.size == grid.headings.size
-    and is_goal.size == heights.size
-    and start < heights.size
-    and heights[start] >= least
-  claim never panics
-  claim if result is some(at) {
-    can_reach(grid.headings, heights, start, at, way, least) and is_goal[at]
-  }
-
-  claim every other in 0..heights.size {
-    if is_goal[other] and can_reach(grid.headings, heights, start, other, way, least) {
-      result is some(at) and is_passed(at, start, other, way)
-    }
-  }
-
-  var at = start
-  while not is_goal[at] {
-    invariant every other in 0..heights.size {
-      if other != at and is_passed(other, start, at, way) { not is_goal[other] }
-    }
-
-    decreases steps_left(start, at, way, heights.size)
-
-    at = try step(grid, heights, at, way, least)
-    if at == start { return none }
-  }
-
-  at
+  Walk { end: at, highest }
 }
 
 // Returns the next heading one way, unless it's across a wide gap or its height is under `least`.

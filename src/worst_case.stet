@@ -166,16 +166,16 @@ fn Index.outlook(
   prove @are_worst_heights(lowest, failure_cases, levels)
   proof clear_is_the_same(self, lowest, failure_cases, levels)
   proof grids.axis_rises(@grid.winds)
-  sector = turning.sector(@grid, lowest, place.before, place.after, levels.wind + 1)
+  sector = turning.sector(@grid, lowest, place, levels.wind + 1)
   if enough is some(figure) and is_enough(now.margin, figure) {
     return Outlook { verdict, sector, advice: :stay }
   }
 
-  (at, degrees) = @turn_for_more(lowest, place.before, place.after, place.heading, wind, enough)
+  route = @turn_for_more(lowest, place, wind, enough)
     else return Outlook { verdict, sector, advice: :stay }
 
-  to = @worst_choice(listed, rows, at, lowest[at], wind)
-  Outlook { verdict, sector, advice: :turn(Turn { degrees, to }) }
+  to = @worst_choice(listed, rows, route.end, lowest[route.end], wind)
+  Outlook { verdict, sector, advice: :turn(Turn { degrees: route.degrees, to }) }
 }
 
 // Returns the nearest turn that gains enough, if there's a figure and such a turn, or else the
@@ -183,28 +183,24 @@ fn Index.outlook(
 fn Index.turn_for_more(
   self,
   lowest: [Size],
-  before: Size,
-  after: Size,
-  heading: F64,
+  place: Place,
   wind: F64,
   enough: F64?,
-) -> (Size, F64)? {
-  proved require lowest.size == @grid.headings.size and before < lowest.size and after < lowest.size
+) -> turning.Route? {
+  proved require turning.are_heights(@grid.headings, lowest, place)
   proved require every height in lowest { height <= @grid.winds.size }
   claim never panics except [spare_wind]
-  claim if result is some((at, degrees)) {
-    turning.is_safe_gain(@grid.headings, lowest, before, after, heading, at, degrees)
-  }
+  claim if result is some(route) { turning.is_safe_gain(@grid.headings, lowest, place, route) }
 
   if enough is some(figure) {
-    now = min(lowest[before], lowest[after])
+    now = turning.height_at(lowest, place)
     gains_enough =
       lowest.map(height => height > now and is_enough(margin(@grid.winds, height, wind), figure))
-    nearest = turning.nearest_turn(@grid, lowest, gains_enough, before, after, heading)
+    nearest = turning.nearest_turn(@grid, lowest, gains_enough, place)
     if nearest is not none { return nearest }
   }
 
-  turning.best_turn(@grid, lowest, before, after, heading)
+  turning.best_turn(@grid, lowest, place)
 }
 
 // Decimals round as floats, so 20 - 15.3 is a hair under 4.7. A margin may be this much short.

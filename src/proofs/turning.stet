@@ -2,18 +2,16 @@
 
 part of turning
 
-spec fn next_to(at: Int, way: Way, count: Int) -> Int {
-  match way {
-    :rising => if at == count - 1 { 0 } else { at + 1 }
-    :falling => if at == 0 { count - 1 } else { at - 1 }
-  }
-}
-
 spec fn can_step(headings: [F64], heights: [Size], at: Int, way: Way, least: Int) -> Bool {
   next = next_to(at, way, heights.size)
   0 <= next < heights.size
     and heights[next] >= least
     and not circle.is_wide_after(headings, if way == :rising { at } else { next })
+}
+
+// Whether a turn goes this way, by no more than a full circle.
+spec fn goes(route: Route, way: Way) -> Bool {
+  if way == :rising { 0.0 <= route.degrees <= 360.0 } else { -360.0 <= route.degrees <= 0.0 }
 }
 
 // Whether a position is met in going one way from `start` to `end`.
@@ -22,54 +20,6 @@ spec fn is_passed(at: Int, start: Int, end: Int, way: Way) -> Bool {
     :rising => is_in_run(start, end, at)
     :falling => is_in_run(end, start, at)
   }
-}
-
-spec fn can_reach(
-  headings: [F64],
-  heights: [Size],
-  start: Int,
-  end: Int,
-  way: Way,
-  least: Int,
-) -> Bool {
-  match way {
-    :rising => is_open(headings, heights, start, end, least)
-    :falling => is_open(headings, heights, end, start, least)
-  }
-}
-
-// Whether the ship can be between these two, which are neighbors or the same.
-pub spec fn is_start(
-  headings: [F64],
-  heights: [Size],
-  before: Int,
-  after: Int,
-  heading: F64,
-  least: Int,
-) -> Bool {
-  heights.size == headings.size
-    and circle.is_between(headings, before, after, heading)
-    and not circle.is_in_wide_gap(headings, before, after, heading)
-    and heights[before] >= least
-    and heights[after] >= least
-}
-
-// Whether each of the grid's headings has a height and a mark, and each goal is higher than the
-// ship.
-pub spec fn are_goals(
-  headings: [F64],
-  heights: [Size],
-  is_goal: [Bool],
-  before: Int,
-  after: Int,
-) -> Bool {
-  heights.size == headings.size
-    and is_goal.size == heights.size
-    and 0 <= before < heights.size
-    and 0 <= after < heights.size
-    and every at, height in heights {
-      if is_goal[at] { height > min(heights[before], heights[after]) }
-    }
 }
 
 // Between the ends of an open run, every heading is clear, on the grid or off it.
@@ -125,7 +75,7 @@ proof fn stopping_is_shorter(grid: Grid, heading: F64, end: F64) {
 // A turn that ties with or beats one the other way does so with any longer one too.
 proof fn near_tie_carries(rise: F64, fall: F64) {
   claim every longer: F64 {
-    if 0.0 <= rise <= 720.0 and -720.0 <= fall <= 0.0 {
+    if 0.0 <= rise <= 360.0 and -360.0 <= fall <= 0.0 {
       (if fall.abs() <= longer < rise.abs()
           and (is_shorter(rise, -fall) or not is_shorter(-fall, rise)) {
         rise.abs() - longer < 1e-9
