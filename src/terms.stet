@@ -1,4 +1,5 @@
-// The terms in which holdfast.stet makes its claims. They rest on rules.stet.
+// The terms in which the index, and its questions about one failure case, make their claims. They
+// rest on rules.stet.
 
 part of holdfast
 

@@ -1,5 +1,5 @@
-// The terms in which worst_case.stet makes its claims. They speak of stored heights, and
-// proved.stet ties them to what `verdict` says of each case.
+// The terms in which the questions about a list make their claims. They speak of stored heights,
+// and proved.stet ties them to what `verdict` says of each case.
 
 part of holdfast
 

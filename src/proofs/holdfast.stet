@@ -1,4 +1,4 @@
-// What the proofs in holdfast.stet need on the way to its claims.
+// What the proofs about one failure case need on the way to their claims.
 
 part of holdfast
 

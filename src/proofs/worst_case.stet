@@ -1,4 +1,4 @@
-// What the proofs in worst_case.stet need on the way to its claims.
+// What the proofs of the questions about a list need on the way to their claims.
 
 part of holdfast
 
