@@ -79,6 +79,10 @@ pub fn Index.worst_best_headings(
 }
 
 // Returns each heading whose staircase is above the wind's level, with its height, highest first.
+//
+// This is `ranked_above` for one chain, and is kept for speed. It drops the low headings as it
+// reads them, where listing every height first makes `best_headings` about 5% slower. A list can't
+// use it, since no height is known until every case has been read.
 inline fn ranked_heights(stored: Chain, levels: Levels) -> List<(Size, Size)> {
   proved require stored.headings > 0 and levels.current < stored.shape.currents
   claim never panics
