@@ -14,7 +14,13 @@ pub fn Index.best_headings(self, failure_case: Str, weather: Weather) -> List<Ch
   claim terminates
   claim succeeds == (@has_case(failure_case) and rounding.is_readable(weather))
   claim if succeeds { (result is none) == @grid.is_exceeded_by(weather) }
-  claim if succeeds and result is some(choices) { is_best_first(choices) }
+  claim if succeeds and result is some(choices) {
+    is_best_first(
+      choices.map(choice => choice.heading),
+      choices.map(choice => choice.margin.wind_limit),
+    )
+  }
+
   claim every results: Table {
     if succeeds and result is some(choices) and @stores(failure_case, results) {
       are_all_that_hold(choices, results, weather)
@@ -55,7 +61,13 @@ pub fn Index.worst_best_headings(
   claim terminates
   claim succeeds == (@is_list(failure_cases) and rounding.is_readable(weather))
   claim if succeeds { (result is none) == @grid.is_exceeded_by(weather) }
-  claim if succeeds and result is some(choices) { is_most_margin_first(choices) }
+  claim if succeeds and result is some(choices) {
+    is_best_first(
+      choices.map(choice => choice.heading),
+      choices.map(choice => choice.worst.margin.wind_limit),
+    )
+  }
+
   claim if succeeds and result is some(choices) {
     @are_worst_choices(choices, failure_cases, rounding.round_weather(@grid, weather), weather.wind)
   }

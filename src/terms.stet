@@ -48,16 +48,28 @@ spec fn both_allow(results: Table, from: Int, to: Int, weather: Weather, wind: F
 }
 
 // Whether the table allows this weather, and the margin is right for it. Each wind up to the limit
-// is allowed, and none above it. The extra wind is all that's left, short of rounding past it.
+// is allowed, and none above it.
 spec fn holds_with(results: Table, from: Int, to: Int, weather: Weather, shown: Margin) -> Bool {
-  (wind, limit, winds) = (weather.wind, shown.wind_limit, results.grid.winds)
-  wind <= limit
+  (limit, winds) = (shown.wind_limit, results.grid.winds)
+  weather.wind <= limit
     and (every other: F64 {
       both_allow(results, from, to, weather, other) == (other <= limit)
     })
     and shown.is_top_of_grid == (limit == winds[winds.size - 1])
-    and wind + shown.extra_wind <= limit
-    and if wind + (limit - wind) <= limit { identical(shown.extra_wind, limit - wind) }
+    and is_extra_wind(shown.extra_wind, weather.wind, limit)
+}
+
+// Whether this is the margin of a staircase that takes the lowest `height` of the grid's winds.
+spec fn is_margin(shown: Margin, winds: [F64], height: Int, wind: F64) -> Bool {
+  0 < height <= winds.size
+    and identical(shown.wind_limit, winds[height - 1])
+    and shown.is_top_of_grid == (height == winds.size)
+    and is_extra_wind(shown.extra_wind, wind, winds[height - 1])
+}
+
+// The extra wind never reaches past the limit, and is the whole difference unless that would.
+spec fn is_extra_wind(extra: F64, wind: F64, limit: F64) -> Bool {
+  wind + extra <= limit and if wind + (limit - wind) <= limit { identical(extra, limit - wind) }
 }
 
 // Whether each choice holds with its margin, and no heading that holds is left out.
@@ -74,12 +86,12 @@ spec fn are_all_that_hold(choices: [Choice], results: Table, weather: Weather) -
     }
 }
 
-spec fn is_best_first(choices: [Choice]) -> Bool {
-  every j, later in choices {
-    every earlier in choices[..j] {
-      earlier.margin.wind_limit > later.margin.wind_limit
-        or (earlier.margin.wind_limit == later.margin.wind_limit
-          and earlier.heading < later.heading)
+// Whether the highest wind limit is first, and equal limits are in order of heading.
+spec fn is_best_first(headings: [F64], limits: [F64]) -> Bool {
+  headings.size == limits.size and every later in 0..limits.size {
+    every earlier in 0..later {
+      limits[earlier] > limits[later]
+        or (limits[earlier] == limits[later] and headings[earlier] < headings[later])
     }
   }
 }

@@ -123,16 +123,6 @@ spec fn Index.is_worst_choice(
   }
 }
 
-spec fn is_most_margin_first(choices: [WorstChoice]) -> Bool {
-  every j, later in choices {
-    every earlier in choices[..j] {
-      earlier.worst.margin.wind_limit > later.worst.margin.wind_limit
-        or (earlier.worst.margin.wind_limit == later.worst.margin.wind_limit
-          and earlier.heading < later.heading)
-    }
-  }
-}
-
 // Whether a heading was simulated, and every listed case is at least `least` high on both sides of
 // it.
 spec fn Index.is_clear(self, names: [Text], heading: F64, levels: Levels, least: Int) -> Bool {

@@ -39,16 +39,6 @@ spec fn are_above(found: [(Size, Size)], stored: Chain, levels: Levels, end: Int
     }
 }
 
-// The extra wind never reaches past the limit, and is the whole difference unless that would.
-spec fn is_margin(shown: Margin, winds: [F64], height: Int, wind: F64) -> Bool {
-  if not (0 < height <= winds.size) { return false }
-  limit = winds[height - 1]
-  identical(shown.wind_limit, limit)
-    and shown.is_top_of_grid == (height == winds.size)
-    and wind + shown.extra_wind <= limit
-    and if wind + (limit - wind) <= limit { identical(shown.extra_wind, limit - wind) }
-}
-
 // A stored height says just which winds the table allows at its heading.
 proof fn heights_decide(chains: [Chain], results: Table, weather: Weather, levels: Levels) {
   require are_boundary(chains, results), levels.wave < chains.size
