@@ -1,5 +1,14 @@
-// The harm that must never happen, from a table going in to an answer on the bridge. This file is
-// only here for its proofs. It speaks of raw results, and not of staircases or of rounding.
+// The harm that must never happen, as claims about the package's public calls. This file is only
+// here for its proofs. Its first part follows a raw table to an answer on the bridge, and the
+// others compare one call with another. None of them speaks of staircases or of how they're coded.
+//
+//   1. From the raw results to an answer
+//   2. Worse weather, and weather beyond the grid
+//   3. A list, against each of its cases
+//   4. The sector and the advice, against the verdicts
+//   5. A figure for enough
+
+part src/proofs/proved, src/proofs/closures
 
 import ./holdfast { Cell, Choice, Index, Outlook, Table, Verdict, Weather }
 import ./src/boundary
@@ -7,6 +16,8 @@ import ./src/circle
 import ./src/grid as grids
 import ./src/rules
 import ./src/turning
+
+// ---- 1. From the raw results to an answer ----
 
 // Adds a failure case to any index, then adds another, saves the index and loads it.
 fn delivered(take index: Index, name: Str, results: Table, later: (Text, Table)) -> Index {
@@ -128,6 +139,8 @@ pub fn no_sound_pass_is_lost(
   display.verdict(name, heading, weather)
 }
 
+// ---- 2. Worse weather, and weather beyond the grid ----
+
 spec fn is_no_milder(worse: Weather, weather: Weather) -> Bool {
   worse.wind >= weather.wind and worse.current >= weather.current and worse.wave >= weather.wave
 }
@@ -194,6 +207,8 @@ spec fn is_refusal(outlook: Outlook) -> Bool {
   outlook.verdict is not :holds(_) and outlook.sector is none and outlook.advice is none
 }
 
+// ---- 3. A list, against each of its cases ----
+
 // The worst case agrees with each listed case's own verdict. If it holds, so does that case, with
 // at least as much margin, and with the same if it's named.
 pub proof fn worst_case_covers_each_case(
@@ -240,7 +255,7 @@ pub proof fn worst_case_is_a_listed_case(
 }
 
 // The worst-case best headings are just the grid's that hold, each as its verdict gives it.
-pub proof fn best_headings_are_those_that_hold(
+pub proof fn worst_best_headings_are_those_that_hold(
   index: Index,
   names: [Text],
   at: Size,
@@ -261,6 +276,8 @@ pub proof fn best_headings_are_those_that_hold(
 
   grids.axis_rises(index.grid.headings)
 }
+
+// ---- 4. The sector and the advice, against the verdicts ----
 
 // The safe sector's verdict is the worst-case one, and names the same cases as losing position.
 pub proof fn sector_starts_from_the_verdict(
@@ -320,6 +337,7 @@ pub proof fn no_wider_sector_holds(
 }
 
 // At each heading on an advised turn, every listed case holds, up to at least the ship's limit now.
+// That's so with or without a figure for enough.
 pub proof fn no_turn_makes_things_worse(
   index: Index,
   names: [Text],
@@ -327,9 +345,10 @@ pub proof fn no_turn_makes_things_worse(
   heading: F64,
   other: F64,
   weather: Weather,
+  enough: F64?,
 ) {
   require names.has(name), 0.0 <= heading < 360.0
-  claim if index.safe_sector(names, heading, weather) returns outlook
+  claim if advised(index, names, heading, weather, enough) returns outlook
       and index.verdict(name, other, weather) returns verdict {
     if outlook.advice is some(:turn(turn))
         and turning.is_swept(heading, turn.degrees, turn.to.heading, other) {
@@ -341,6 +360,13 @@ pub proof fn no_turn_makes_things_worse(
 
   holdfast.clear_heading_holds(index, names, name, other, weather)
 }
+
+fn advised(index: Index, names: [Text], heading: F64, weather: Weather, enough: F64?) -> Outlook {
+  figure = enough else return index.safe_sector(names, heading, weather)
+  index.safe_sector_with_enough(names, heading, weather, figure)
+}
+
+// ---- 5. A figure for enough ----
 
 // A ship is never told to turn when its worst-case verdict already has enough wind to spare, which
 // is at least the figure less 10⁻⁹.
@@ -387,85 +413,4 @@ pub proof fn advice_gives_enough_or_is_the_usual(
       else => false
     }
   }
-}
-
-// Whatever is enough, a turn for it does no more harm than any other.
-pub proof fn no_turn_for_enough_makes_things_worse(
-  index: Index,
-  names: [Text],
-  name: Text,
-  heading: F64,
-  other: F64,
-  weather: Weather,
-  enough: F64,
-) {
-  require names.has(name), 0.0 <= heading < 360.0
-  claim if index.safe_sector_with_enough(names, heading, weather, enough) returns outlook
-      and index.verdict(name, other, weather) returns verdict {
-    if outlook.advice is some(:turn(turn))
-        and turning.is_swept(heading, turn.degrees, turn.to.heading, other) {
-      outlook.verdict is :holds(now)
-        and verdict is :holds(margin)
-        and margin.wind_limit >= now.margin.wind_limit
-    }
-  }
-
-  holdfast.clear_heading_holds(index, names, name, other, weather)
-}
-
-// A function that takes a closure is proved for those that this package passes it, such as these.
-pub fn filled_up_to(grid: grids.Grid, limit: F64) -> Table {
-  Table.filled_by(grid, (_, weather) => weather.wind <= limit)
-}
-
-pub fn add_unless_flawed(edit index: Index, name: Str, results: Table) {
-  index.add(name, results, stray => fail stray)
-}
-
-proof fn allowed_is_safe(results: Table, weather: Weather) {
-  claim every heading in 0..results.grid.headings.size {
-    every wind: F64 {
-      if rules.allows(results, heading, wind, weather.current, weather.wave) {
-        nothing_failed(results, heading, Weather { ..weather, wind })
-      }
-    }
-  }
-
-  grids.axis_rises(results.grid.winds)
-  grids.axis_rises(results.grid.currents)
-  grids.axis_rises(results.grid.waves)
-}
-
-proof fn safe_is_allowed(results: Table, cell: Cell) {
-  require results.grid.has(cell)
-
-  spec weather = results.grid.weather_at(cell)
-  claim if nothing_failed(results, cell.heading, weather) {
-    rules.allows(results, cell.heading, weather.wind, weather.current, weather.wave)
-  }
-
-  grids.axis_rises(results.grid.winds)
-  grids.axis_rises(results.grid.currents)
-  grids.axis_rises(results.grid.waves)
-  prove if nothing_failed(results, cell.heading, weather) {
-    boundary.counts_as_pass(results, cell.heading, cell.wind, cell.current, cell.wave)
-  }
-}
-
-proof fn neighbors_are_unique(a: [F64], b: [F64], heading: F64) {
-  require grids.is_axis(a), a == b
-  claim every from in 0..a.size {
-    every to in 0..a.size {
-      every other_from in 0..a.size {
-        every other_to in 0..a.size {
-          if circle.is_between(a, from, to, heading)
-              and circle.is_between(b, other_from, other_to, heading) {
-            from == other_from and to == other_to
-          }
-        }
-      }
-    }
-  }
-
-  grids.axis_rises(a)
 }
