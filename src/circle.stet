@@ -74,12 +74,16 @@ fn wrap(heading: F64) -> F64 {
   if 0.0 <= heading < 360.0 { heading } else { heading.floor_mod(360.0) }
 }
 
+// No span is more than a full circle, and the spare degree is room for rounding. Only the proofs
+// use this, since they can't follow a float's rounding unless it has a bound.
+pub const longest_span = 361.0
+
 // Returns the degrees from one heading, rising, to another. Across north it subtracts first,
 // since adding 360 to `to` would lose its low bits. Two turns that are equal in decimals can still
 // differ by a hair, so compare them within `angle_tolerance`.
 pub fn span(from: F64, to: F64) -> F64 {
   claim if 0.0 <= from < 360.0 and 0.0 <= to < 360.0 {
-    0.0 <= result <= 360.0 and (result > 0.0 or from == to)
+    0.0 <= result <= longest_span and (result > 0.0 or from == to)
   }
 
   if from <= to { to - from } else { (360.0 - from) + to }

@@ -2,7 +2,7 @@
 
 part turning_terms, proofs/turning
 
-import ./circle { Place, span }
+import ./circle { Place, longest_span, span }
 import ./grid as grids { Grid }
 
 // An arc runs from its first heading through rising degrees to its second, across north if need be.
@@ -76,7 +76,6 @@ pub fn nearest_turn(grid: Grid, heights: [Size], is_goal: [Bool], place: Place) 
 
   rising = turn_to_goal(grid, heights, is_goal, place, :rising)
   falling = turn_to_goal(grid, heights, is_goal, place, :falling)
-  proof near_tie_carries(rising?.degrees else 0.0, falling?.degrees else 0.0)
   better_turn(heights, rising, falling, prefer: :shorter)
 }
 
@@ -88,6 +87,7 @@ fn better_turn(heights: [Size], rising: Route?, falling: Route?, prefer: Prefere
   up = rising else return falling
   down = falling else return rising
   (rise, fall) = (up.degrees, -down.degrees)
+  proof near_tie_carries(up.degrees, down.degrees)
   are_as_long = not is_shorter(rise, fall) and not is_shorter(fall, rise)
   if heights[up.end] != heights[down.end] and (prefer == :higher or are_as_long) {
     return if heights[up.end] > heights[down.end] { up } else { down }
@@ -109,6 +109,8 @@ fn turn_to_highest(grid: Grid, heights: [Size], place: Place, way: Way) -> Route
 
   now = height_at(heights, place)
   end = walk(grid, heights, place, way, now, stops_at: _ => false).highest
+  proof grids.axis_rises(grid.headings)
+  proof reached_is_clear(grid, heights, place, end, way, now)
   if heights[end] > now { route_to(grid, place, end, way) } else { none }
 }
 
@@ -127,6 +129,7 @@ fn turn_to_goal(grid: Grid, heights: [Size], is_goal: [Bool], place: Place, way:
   now = height_at(heights, place)
   end = walk(grid, heights, place, way, now, stops_at: at => is_goal[at]).end
   proof grids.axis_rises(grid.headings)
+  proof reached_is_clear(grid, heights, place, end, way, now)
   proof stopping_is_shorter(grid, place.heading, grid.headings[end])
   if is_goal[end] { route_to(grid, place, end, way) } else { none }
 }

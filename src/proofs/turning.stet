@@ -11,7 +11,11 @@ spec fn can_step(headings: [F64], heights: [Size], at: Int, way: Way, least: Int
 
 // Whether a turn goes this way, by no more than a full circle.
 spec fn goes(route: Route, way: Way) -> Bool {
-  if way == :rising { 0.0 <= route.degrees <= 360.0 } else { -360.0 <= route.degrees <= 0.0 }
+  if way == :rising {
+    0.0 <= route.degrees <= longest_span
+  } else {
+    -longest_span <= route.degrees <= 0.0
+  }
 }
 
 // Whether a position is met in going one way from `start` to `end`.
@@ -32,6 +36,28 @@ proof fn open_is_clear(grid: Grid, heights: [Size], first: Int, last: Int, least
   }
 
   grids.axis_rises(grid.headings)
+}
+
+// The same goes for the run that a walk has passed, whichever way it went.
+proof fn reached_is_clear(
+  grid: Grid,
+  heights: [Size],
+  place: Place,
+  end: Int,
+  way: Way,
+  least: Int,
+) {
+  require can_reach(grid.headings, heights, start_of(place, way), end, way, least)
+
+  spec first = if way == :rising { place.after } else { end }
+  spec last = if way == :rising { end } else { place.before }
+  claim every heading: F64 {
+    if circle.is_on_arc(grid.headings[first], grid.headings[last], heading) {
+      is_clear(grid.headings, heights, heading, least)
+    }
+  }
+
+  open_is_clear(grid, heights, first, last, least)
 }
 
 // Where a turn has to stop, no heading is clear from there to the next of the grid's.
@@ -75,7 +101,7 @@ proof fn stopping_is_shorter(grid: Grid, heading: F64, end: F64) {
 // A turn that ties with or beats one the other way does so with any longer one too.
 proof fn near_tie_carries(rise: F64, fall: F64) {
   claim every longer: F64 {
-    if 0.0 <= rise <= 360.0 and -360.0 <= fall <= 0.0 {
+    if 0.0 <= rise <= longest_span and -longest_span <= fall <= 0.0 {
       (if fall.abs() <= longer < rise.abs()
           and (is_shorter(rise, -fall) or not is_shorter(-fall, rise)) {
         rise.abs() - longer < 1e-9
