@@ -69,6 +69,10 @@ pub fn no_failure_is_approved(
   display = delivered(index, name, results, later)
   proof allowed_is_safe(results, weather)
   proof neighbors_are_unique(display.grid.headings, results.grid.headings, heading)
+  prove if 0.0 <= heading < 360.0 and circle.place_of(display.grid, heading) returns some(place) {
+    circle.is_between(display.grid.headings, place.before, place.after, heading)
+  }
+
   display.verdict(name, heading, weather)
 }
 

@@ -15,10 +15,7 @@ pub fn Index.best_headings(self, failure_case: Str, weather: Weather) -> List<Ch
   claim succeeds == (@has_case(failure_case) and rounding.is_readable(weather))
   claim if succeeds { (result is none) == @grid.is_exceeded_by(weather) }
   claim if succeeds and result is some(choices) {
-    is_best_first(
-      choices.map(choice => choice.heading),
-      choices.map(choice => choice.margin.wind_limit),
-    )
+    is_best_first(choices.map(choice => (choice.heading, choice.margin)))
   }
 
   claim every results: Table {
@@ -62,10 +59,7 @@ pub fn Index.worst_best_headings(
   claim succeeds == (@is_list(failure_cases) and rounding.is_readable(weather))
   claim if succeeds { (result is none) == @grid.is_exceeded_by(weather) }
   claim if succeeds and result is some(choices) {
-    is_best_first(
-      choices.map(choice => choice.heading),
-      choices.map(choice => choice.worst.margin.wind_limit),
-    )
+    is_best_first(choices.map(choice => (choice.heading, choice.worst.margin)))
   }
 
   claim if succeeds and result is some(choices) {

@@ -86,12 +86,13 @@ spec fn are_all_that_hold(choices: [Choice], results: Table, weather: Weather) -
     }
 }
 
-// Whether the highest wind limit is first, and equal limits are in order of heading.
-spec fn is_best_first(headings: [F64], limits: [F64]) -> Bool {
-  headings.size == limits.size and every later in 0..limits.size {
-    every earlier in 0..later {
-      limits[earlier] > limits[later]
-        or (limits[earlier] == limits[later] and headings[earlier] < headings[later])
+// Whether the highest wind limit is first, and equal limits are in order of heading. Each choice is
+// given as its heading and its margin.
+spec fn is_best_first(choices: [(F64, Margin)]) -> Bool {
+  every j, (heading, margin) in choices {
+    every (earlier_heading, earlier) in choices[..j] {
+      earlier.wind_limit > margin.wind_limit
+        or (earlier.wind_limit == margin.wind_limit and earlier_heading < heading)
     }
   }
 }
