@@ -1,6 +1,7 @@
 // The harm that must never happen, as claims about the package's public calls. This file is only
 // here for its proofs. Its first part follows a raw table to an answer on the bridge, and the
-// others compare one call with another. None of them speaks of staircases or of how they're coded.
+// others mostly compare one call with another. None of them speaks of staircases or of how they're
+// coded.
 //
 //   1. From the raw results to an answer
 //   2. Worse weather, and weather beyond the grid

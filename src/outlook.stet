@@ -64,6 +64,7 @@ pub fn Index.safe_sector_with_enough(
   @outlook(failure_cases, heading, weather, enough)
 }
 
+// Both calls above are this one, with or without a figure, so their claims are proved here once.
 fn Index.outlook(
   self,
   failure_cases: [Text],

@@ -21,7 +21,10 @@ pub fn sector(grid: Grid, heights: [Size], place: Place, least: Size) -> Sector 
     or place.after == next_to(place.before, :rising, heights.size)
   claim never panics
   claim if result is :arc(from, to) { grid.headings.has(from) and grid.headings.has(to) }
-  claim if circle.is_place(grid.headings, place) { is_inside(result, place.heading) }
+  claim every heading: F64 {
+    if circle.is_place(grid.headings, Place { ..place, heading }) { is_inside(result, heading) }
+  }
+
   claim every heading: F64 {
     if is_inside(result, heading) { is_clear(grid.headings, heights, heading, least) }
   }
