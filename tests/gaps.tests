@@ -1,7 +1,7 @@
 // What's answered between headings, by how far apart they are.
 
 import codec
-import holdfast { Grid, Index, Sector, Table, Verdict }
+import holdfast { Choice, Grid, Index, Margin, Sector, Table, Verdict, Weather }
 import /src/helpers { spaced }
 import ./asking { at_the_top, holds, judged, outlook, wind_of }
 import ./ships { Tenths, all_passing, degrees, index_of, index_with, one_case }
@@ -76,6 +76,22 @@ test "a 30° grid from radians to three places covers the circle" {
   headings = spaced(12, 30.0).map(heading => heading.to_radians().round_to(3).to_degrees())
   index = all_passing(headings)
   for heading in 0..360 { expect judged(index, F64(heading)) == at_the_top }
+}
+
+test "a coarse grid answers at its own headings, and not between them" {
+  grid = Grid.new(spaced(4, 90.0), spaced(4, 10.0), spaced(3, 0.5), spaced(3, 2.0))
+  results = Table.filled_by(grid, (heading, weather) => {
+    load = weather.wind + 10.0 * weather.current + 2.0 * weather.wave
+    load <= if heading == 0.0 or heading == 180.0 { 35.0 } else { 20.0 }
+  })
+
+  index = index_of(results, "intact")
+  now = Weather { wind: 12.5, current: 0.3, wave: 1.2 }
+  margin = Margin { extra_wind: 7.5, wind_limit: 20.0, is_top_of_grid: false }
+  expect index.verdict("intact", 0.0, now) == :holds(margin)
+  expect index.best_headings("intact", now)
+    == [Choice { heading: 0.0, margin }, Choice { heading: 180.0, margin }]
+  for wind in [5.0, 25.0] { expect judged(index, 45.0, wind) == :not_simulated }
 }
 
 type Step = Int where 1 <= it <= 400

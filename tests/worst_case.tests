@@ -11,6 +11,7 @@ test "worst-case verdicts, worked by hand" {
   expect index.worst_verdict(names, 0.0, now) == :holds(limited(30.0, ["port", "starboard"]))
   expect index.worst_verdict(names, 345.0, now) == :holds(limited(20.0, ["starboard"]))
   expect index.worst_verdict(names, 180.0, now) == :holds(limited(40.0, []))
+  expect index.worst_verdict(names, 75.0, now) == :loses_position(["port"])
   expect index.worst_verdict(names, 90.0, now) == :loses_position(["port"])
   expect index.worst_verdict(names, 60.0, wind_of(25.0)) == :loses_position(["port", "starboard"])
   expect index.worst_verdict(names, 0.0, wind_of(50.0)) == :loses_position(["port", "starboard"])
