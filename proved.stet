@@ -280,6 +280,11 @@ pub proof fn worst_best_headings_are_those_that_hold(
   }
 
   grids.axis_rises(index.grid.headings)
+
+  // One of the grid's headings is judged from its own runs alone.
+  prove if circle.place_of(index.grid, heading) returns found {
+    found is some(place) and place.before == at and place.after == at
+  }
 }
 
 // ---- 4. The sector and the advice, against the verdicts ----
