@@ -197,8 +197,6 @@ inline fn walk(
   start = if way == :rising { place.after } else { place.before }
   var at = start, highest = start
   while not stops_at(at) {
-    invariant can_reach(grid.headings, heights, start, at, way, least)
-    invariant can_reach(grid.headings, heights, start, highest, way, least)
     invariant every other, height in heights {
       if is_passed(other, start, at, way) {
         height <= heights[highest] and (other == at or not stops_at(other))
