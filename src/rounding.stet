@@ -33,6 +33,7 @@ pub fn round_weather(grid: Grid, weather: Weather) -> Levels fails BadReading {
   }
 }
 
+// It checks all three readings, so a broken one fails even beside one that's beyond its axis.
 pub fn is_beyond_grid(grid: Grid, weather: Weather) -> Bool fails BadReading {
   claim succeeds == is_readable(weather)
   claim if succeeds { result == grid.is_exceeded_by(weather) }
