@@ -280,11 +280,7 @@ pub proof fn worst_best_headings_are_those_that_hold(
   }
 
   grids.axis_rises(index.grid.headings)
-
-  // One of the grid's headings is judged from its own runs alone.
-  prove if circle.place_of(index.grid, heading) returns found {
-    found is some(place) and place.before == at and place.after == at
-  }
+  holdfast.run_is_judged_alone(index, names, at, weather)
 }
 
 // ---- 4. The sector and the advice, against the verdicts ----

@@ -16,12 +16,17 @@ fn Index.positions_of(self, names: [Text]) -> List<Size> fails NoCases | Unknown
   claim if succeeds { @are_positions(result, names) }
 
   if names.is_empty() { fail NoCases {} }
-  if names.filter(name => not @cases.has(name)).min() is some(name) { fail UnknownCase { name } }
-
-  var positions = names.map(name => Size(@cases.position(name) else panic("each name is known")))
+  var positions = names.map(name => Size(@cases.position(name) else fail @first_unknown(names)))
   positions.sort()
   positions.dedup()
   positions
+}
+
+// Takes the name that sorts first, so that the list's order makes no difference.
+fn Index.first_unknown(self, names: [Text]) -> UnknownCase {
+  UnknownCase {
+    name: names.filter(name => not @cases.has(name)).min() else panic("a name is unknown"),
+  }
 }
 
 // Returns each listed case's height, which is the lower of those on either side of the ship.

@@ -92,3 +92,24 @@ internal proof fn heights_never_rise(index: Index, name: Text, results: Table) {
     }
   }
 }
+
+// At one of the grid's headings, a list's verdict comes from the heights there alone.
+internal proof fn run_is_judged_alone(index: Index, names: [Text], at: Size, weather: Weather) {
+  require at < index.grid.headings.size
+
+  spec heading = index.grid.headings[at]
+  claim if index.worst_verdict(names, heading, weather) returns verdict
+      and rounding.round_weather(index.grid, weather) returns levels {
+    lowest = index.worst_height(names, at, levels)
+    if verdict is :holds(worst) {
+      levels.wind < lowest and is_margin(worst.margin, index.grid.winds, lowest, weather.wind)
+    } else {
+      lowest <= levels.wind or index.grid.is_exceeded_by(weather)
+    }
+  }
+
+  grids.axis_rises(index.grid.headings)
+  prove if circle.place_of(index.grid, heading) returns found {
+    found is some(place) and place.before == at and place.after == at
+  }
+}
