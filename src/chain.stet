@@ -369,6 +369,7 @@ pub fn Chain.heights_at(self, current: Size) -> List<Size> {
   var heights = List.filled(@headings, Size(0))
   spec var next = 0
   @each_height(0, @headings - 1, current, (heading, height) => {
+    // The headings come in order, so each height is set once.
     prove heading == next and height == @height(heading, current)
     heights[heading] = height
     spec next += 1

@@ -108,7 +108,6 @@ internal proof fn run_is_judged_alone(index: Index, names: [Text], at: Size, wea
     }
   }
 
-  grids.axis_rises(index.grid.headings)
   prove if circle.place_of(index.grid, heading) returns found {
     found is some(place) and place.before == at and place.after == at
   }
