@@ -13,8 +13,8 @@ pub fn answer(results: Table, heading: F64, weather: Weather) -> Answer {
   current = level_of(grid.currents, weather.current)
   wave = level_of(grid.waves, weather.wave)
 
-  to_port = grid.headings.map(value => turn(value, heading))
-  to_starboard = grid.headings.map(value => turn(heading, value))
+  to_port = grid.headings.map(value => degrees_between(value, heading))
+  to_starboard = grid.headings.map(value => degrees_between(heading, value))
   sides = [nearest(to_port), nearest(to_starboard)]
   if to_port[sides[0]] + to_starboard[sides[1]] >= 30.05 { return :not_simulated }
 
@@ -38,7 +38,7 @@ fn level_of(values: [F64], reading: F64) -> Size {
   values.find_where(value => value >= reading) else (values.size - 1)
 }
 
-fn turn(from: F64, to: F64) -> F64 {
+fn degrees_between(from: F64, to: F64) -> F64 {
   if to >= from { to - from } else { to + 360.0 - from }
 }
 
